@@ -1,0 +1,13 @@
+# Notes
+
+## Open questions about the spec
+- The spec names three bounded fields: sequence span, run length and delta ticks. Those alone don't say which packets a report is about, or what its first delta is measured from. So a report also has `first_sequence` and `start_tick`, and a record has exactly these five fields. Should a developer be able to add others, such as a stream's id?
+- A value of a bounded type can't be out of range, so the declared record can never hold an out-of-range report. Such a report is refused where it can exist: as plain numbers, as arrival times, or as bytes.
+
+## Rules that must always hold
+1. I get back exactly the report that I encoded, for every report within my bounds.
+2. The sender learns exactly which packets arrived, and at which tick.
+3. Each field takes the fewest bits that can tell the values of its range apart.
+4. The runs of a report add up to the packets that it covers, and each packet that arrived has one delta.
+5. A report that breaks a rule gives me no bytes, and I'm told a field and a rule that it really broke.
+6. No bytes from the network can crash the decoder, or give me a report that breaks a rule.
