@@ -5,7 +5,7 @@ pub data Bounds { low: Int, high: Int } where low <= high
 
 pub type Width = Int where 0 <= it <= 64
 
-pub fn Bounds.has(self, value: i128) -> Bool { @low <= value <= @high }
+pub spec fn Bounds.has(self, value: Int) -> Bool { @low <= value <= @high }
 
 // Returns the fewest bits that can tell the range's values apart. A single value needs none.
 pub fn Bounds.width(self) -> Width {
