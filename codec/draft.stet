@@ -80,7 +80,6 @@ pub fn Draft.check(self, layout: Layout) fails Refusal {
   for i, run in @runs { _ = in_range(run.length, layout.run_length, :run_length(i)) }
 
   arrival_count = count_arrivals(@runs, @span)
-    else fail Refusal { field: :runs, rule: :add_up_to_span(@span) }
   if @deltas.size != arrival_count {
     fail Refusal { field: :deltas, rule: :one_per_arrival(arrival_count) }
   }
@@ -88,11 +87,16 @@ pub fn Draft.check(self, layout: Layout) fails Refusal {
   for i, delta in @deltas { _ = in_range(delta, layout.delta, :delta(i)) }
 }
 
-// Returns how many packets arrived, or none if the runs don't add up to the span.
-pub fn count_arrivals(runs: [Run<Int>], span: Int) -> Int? {
+// Returns how many packets arrived, and refuses runs that don't add up to the span.
+pub fn count_arrivals(runs: [Run<Int>], span: Int) -> Int fails Refusal {
   proved require span >= 0, every run in runs { run.length >= 1 }
-  claim (result is none) == (packets_in(runs) != span)
-  claim if result is some(count) { count == arrivals_in(runs) }
+  claim if packets_in(runs) == span {
+    succeeds and result == arrivals_in(runs) and result >= 0
+  } else {
+    fails refusal and refusal == Refusal { field: :runs, rule: :add_up_to_span(span) }
+  }
+
+  mismatch = Refusal { field: :runs, rule: :add_up_to_span(span) }
 
   // Counting down from the span can't overflow, as adding up the lengths could.
   var uncovered = span, count = 0
@@ -100,10 +104,11 @@ pub fn count_arrivals(runs: [Run<Int>], span: Int) -> Int? {
     invariant uncovered == span - packets_in(runs[..i]) and count == arrivals_in(runs[..i])
     invariant 0 <= uncovered and 0 <= count <= span - uncovered
 
-    if run.length > uncovered { return none }
+    if run.length > uncovered { fail mismatch }
     uncovered -= run.length
     if run.is_received { count += run.length }
   }
 
-  if uncovered == 0 { count } else { none }
+  if uncovered > 0 { fail mismatch }
+  count
 }

@@ -9,10 +9,28 @@
 // lowest bit first. No counts are sent. The runs end when they add up to the span, and they say how
 // many deltas follow.
 
-import ./bounds { Bounds }
-import ./draft { Draft, Layout, Run }
-import ./refusal { Refusal }
-import ./stream { Writer, code_bits, holds }
+part proofs/wire
+
+import ./bounds { Bounds, Width }
+import ./draft { Draft, Layout, Run, count_arrivals, packets_in }
+import ./refusal { Field, Refusal, in_range }
+import ./stream {
+  Reader, Writer, bits_determine_code, code_bits, holds, is_padding, only_zero_has_zero_bits,
+}
+
+// The bytes aren't one whole report. Spare bytes and padding that isn't zero are refused, since
+// they're what a peer with other bounds sends, and its numbers would be misread.
+pub type Malformed = truncated | trailing_bytes | nonzero_padding
+
+Malformed is Shown {
+  fn text(self) -> Text {
+    match self {
+      :truncated => "the bytes end before the report does"
+      :trailing_bytes => "there are more bytes after the report"
+      :nonzero_padding => "the bits after the report aren't zeros"
+    }
+  }
+}
 
 // ## The format
 
@@ -103,4 +121,184 @@ fn put_deltas(edit writer: Writer, deltas: [Int], bounds: Bounds) {
 
     put_number(edit writer, delta, bounds)
   }
+}
+
+// ## Decoding
+// Each reader makes two claims. What it returns is what the bits that it passed stand for, and if
+// the bits of a valid value come next, it returns that value.
+
+pub fn decode(bytes: [u8], layout: Layout) -> Draft fails Refusal | Malformed {
+  // It accepts the encoding of a valid report, and nothing else.
+  claim if succeeds {
+    result.is_valid(layout) and holds(bytes, report_bits(result, layout))
+  }
+
+  claim every sent: Draft {
+    if sent.is_valid(layout) and holds(bytes, report_bits(sent, layout)) {
+      succeeds and result == sent
+    }
+  }
+
+  var reader = Reader.new(bytes)
+  draft = read_report(edit reader, layout)
+  read_padding(edit reader)
+  draft
+}
+
+fn read_report(edit reader: Reader, layout: Layout) -> Draft {
+  claim if succeeds {
+    result.is_valid(layout) and (old reader).rest() == report_bits(result, layout) + reader.rest()
+  }
+
+  claim every sent: Draft {
+    if sent.is_valid(layout) and report_bits(sent, layout).is_prefix_of((old reader).rest()) {
+      succeeds and result == sent
+    }
+  }
+
+  first_sequence = read_number(edit reader, layout.first_sequence, :first_sequence)
+  start_tick = read_number(edit reader, layout.start_tick, :start_tick)
+  span = read_number(edit reader, layout.span, :span)
+  runs = read_runs(edit reader, span, layout.run_length)
+  arrival_count = count_arrivals(runs, span)
+  deltas = read_deltas(edit reader, arrival_count, layout.delta)
+  Draft { first_sequence, start_tick, span, runs, deltas }
+}
+
+fn read_code(edit reader: Reader, width: Width) -> u64 {
+  claim if succeeds {
+    result < 1 << width and (old reader).rest() == code_bits(result, width) + reader.rest()
+  }
+
+  claim every sent: u64 {
+    if sent < 1 << width and code_bits(sent, width).is_prefix_of((old reader).rest()) {
+      succeeds and result == sent
+    }
+  }
+
+  code = reader.next(width) else fail Malformed.truncated
+  proof pow2_is_shift(width)
+  prove every sent: u64 {
+    if sent < 1 << width and code_bits(sent, width) == code_bits(code, width) { sent == code }
+  } by {
+    bits_determine_code(sent, code, width)
+  }
+
+  code
+}
+
+fn read_number(edit reader: Reader, bounds: Bounds, field: Field) -> Int {
+  claim if succeeds {
+    bounds.has(result) and (old reader).rest() == number_bits(result, bounds) + reader.rest()
+  }
+
+  claim every sent: Int {
+    if bounds.has(sent) and number_bits(sent, bounds).is_prefix_of((old reader).rest()) {
+      succeeds and result == sent
+    }
+  }
+
+  in_range(bounds.from_code(read_code(edit reader, bounds.width())), bounds, field)
+}
+
+fn read_run(edit reader: Reader, bounds: Bounds, index: Size) -> Run<Int> {
+  claim if succeeds {
+    bounds.has(result.length) and (old reader).rest() == run_bits(result, bounds) + reader.rest()
+  }
+
+  claim every sent: Run<Int> {
+    if bounds.has(sent.length) and run_bits(sent, bounds).is_prefix_of((old reader).rest()) {
+      succeeds and result == sent
+    }
+  }
+
+  is_received = read_code(edit reader, 1) == 1
+  Run { is_received, length: read_number(edit reader, bounds, :run_length(index)) }
+}
+
+// Reads runs until they cover the span. The last one may overshoot it.
+fn read_runs(edit reader: Reader, span: Int, bounds: Bounds) -> List<Run<Int>> {
+  require span >= 0, bounds.low == 1
+  claim if succeeds {
+    are_within(result, bounds) and (old reader).rest() == runs_bits(result, bounds) + reader.rest()
+  }
+
+  claim every sent: List<Run<Int>> {
+    if are_within(sent, bounds)
+        and packets_in(sent) == span
+        and runs_bits(sent, bounds).is_prefix_of((old reader).rest()) {
+      succeeds and result == sent
+    }
+  }
+
+  var runs = List<Run<Int>>(), uncovered = span
+  while uncovered > 0 {
+    invariant are_within(runs, bounds) and uncovered == span - packets_in(runs)
+    invariant (old reader).rest() == runs_bits(runs, bounds) + reader.rest()
+    invariant every sent: List<Run<Int>> {
+      if are_within(sent, bounds)
+          and packets_in(sent) == span
+          and runs_bits(sent, bounds).is_prefix_of((old reader).rest()) {
+        runs.is_prefix_of(sent)
+      }
+    }
+
+    proof next_run_comes_next(runs, reader.rest(), bounds)
+    run = read_run(edit reader, bounds, runs.size)
+    uncovered -= run.length
+    runs.push(run)
+  }
+
+  proof next_run_comes_next(runs, reader.rest(), bounds)
+  runs
+}
+
+spec fn are_within(runs: [Run<Int>], bounds: Bounds) -> Bool {
+  every run in runs { bounds.has(run.length) }
+}
+
+fn read_deltas(edit reader: Reader, count: Int, bounds: Bounds) -> List<Int> {
+  require count >= 0
+  claim if succeeds {
+    result.size == count
+      and result.all(delta => bounds.has(delta))
+      and (old reader).rest() == deltas_bits(result, bounds) + reader.rest()
+  }
+
+  claim every sent: List<Int> {
+    if sent.size == count
+        and sent.all(delta => bounds.has(delta))
+        and deltas_bits(sent, bounds).is_prefix_of((old reader).rest()) {
+      succeeds and result == sent
+    }
+  }
+
+  // The count comes from the network, so no room is reserved for deltas that may not be there.
+  var deltas = List<Int>()
+  for i in 0..count {
+    invariant deltas.size == i and deltas.all(delta => bounds.has(delta))
+    invariant (old reader).rest() == deltas_bits(deltas, bounds) + reader.rest()
+    invariant every sent: List<Int> {
+      if sent.size == count
+          and sent.all(delta => bounds.has(delta))
+          and deltas_bits(sent, bounds).is_prefix_of((old reader).rest()) {
+        deltas == sent[..i]
+      }
+    }
+
+    deltas.push(read_number(edit reader, bounds, :delta(deltas.size)))
+  }
+
+  deltas
+}
+
+fn read_padding(edit reader: Reader) {
+  claim succeeds == is_padding((old reader).rest())
+
+  width = reader.remaining()
+  if width >= 8 { fail Malformed.trailing_bytes }
+  code = read_code(edit reader, width)
+  proof only_zero_has_zero_bits(code, width)
+  proof pow2_is_shift(width)
+  if code != 0 { fail Malformed.nonzero_padding }
 }

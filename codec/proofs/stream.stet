@@ -29,6 +29,18 @@ pub proof fn bits_determine_code(a: Int, b: Int, width: Int) {
   }
 }
 
+pub proof fn only_zero_has_zero_bits(code: Int, width: Int) {
+  require 0 <= width, 0 <= code < pow2(width)
+  decreases width
+  claim (code == 0) == every bit in code_bits(code, width) { bit == 0 }
+
+  if width > 0 {
+    prove code_bits(code, width)[0] == code % 2
+    prove code_bits(code, width)[1..] == code_bits(code / 2, width - 1)
+    only_zero_has_zero_bits(code / 2, width - 1)
+  }
+}
+
 proof fn code_splits(code: Int, low_width: Int, high_width: Int) {
   require 0 <= code, 0 <= low_width, 0 <= high_width
   claim code_bits(code, low_width + high_width)
