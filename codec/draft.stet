@@ -65,6 +65,7 @@ pub spec fn Draft.deserves(self, refusal: Refusal, layout: Layout) -> Bool {
     :add_up_to_span(span) => refusal.field is :runs and span == @span and packets_in(@runs) != span
     :one_per_arrival(count) =>
       refusal.field is :deltas and count == arrivals_in(@runs) and @deltas.size != count
+    :tick_fits => false  // The codec has no such rule, since it never adds deltas up.
   }
 }
 

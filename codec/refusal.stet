@@ -12,6 +12,8 @@ pub type Rule =
   | in_range(bounds: Bounds, found: i128)
   | add_up_to_span(span: Int)
   | one_per_arrival(arrival_count: Int)
+  // Adding this delta to the tick before it would overflow an Int.
+  | tick_fits
 
 Field is Shown {
   fn text(self) -> Text {
@@ -34,6 +36,7 @@ Refusal is Shown {
         "{@field} must be from {bounds.low} to {bounds.high}, but is {found}"
       :add_up_to_span(span) => "{@field} must add up to the span, which is {span}"
       :one_per_arrival(count) => "{@field} must number {count}, one for each packet that arrived"
+      :tick_fits => "{@field} must lead to a tick that fits in 64 bits"
     }
   }
 }
