@@ -1,0 +1,54 @@
+// Returns the bounds that are read from a type, once it has checked that they're the type's own.
+fn range_of<T: Ranged>() -> (Int, Int) {
+  Bounds { low, high } = T.limits().bounds("n")
+  expect T.from_int(low)?.as_int() == low and T.from_int(high)?.as_int() == high
+  expect T.from_int(low - 1) is none and T.from_int(high + 1) is none
+  (low, high)
+}
+
+fn complaint_about<T: Ranged>() -> Text {
+  _ = T.limits().bounds("n") catch refused { return refused.message }
+  "accepted"
+}
+
+const window = 50
+
+type Closed = Int where -3 <= it <= 100
+type Open = Int where 0 < it < 1 << 10
+type Computed = Int where it >= -window, it <= 2 * window
+type Single = Int where it == 5
+type Narrower = Closed where -50 <= it < 10
+type Distinct = distinct u16 where it > 4
+type Micros = u64 where it < 1 << 48
+
+test "a range is read however it's written" {
+  expect range_of<Closed>() == (-3, 100)
+  expect range_of<Open>() == (1, 1023)
+  expect range_of<Computed>() == (-50, 100)
+  expect range_of<Single>() == (5, 5)
+}
+
+test "a type has the limits of the one beneath it too" {
+  expect range_of<Narrower>() == (-3, 9)
+  expect range_of<Distinct>() == (5, 65_535)
+  expect range_of<Micros>() == (0, (1 << 48) - 1)
+}
+
+test "a small integer type is its own range" {
+  expect range_of<u8>() == (0, 255) and range_of<i8>() == (-128, 127)
+  expect range_of<u16>() == (0, (1 << 16) - 1) and range_of<i16>() == (-(1 << 15), (1 << 15) - 1)
+  expect range_of<u32>() == (0, (1 << 32) - 1) and range_of<i32>() == (-(1 << 31), (1 << 31) - 1)
+}
+
+type Positive = Int where it > 0
+type Even = u8 where it % 2 == 0
+type Empty = Closed where it > 200
+
+test "a type that has no exact range is refused" {
+  expect complaint_about<Int>() == "`n` needs a lower bound."
+  expect complaint_about<Positive>() == "`n` needs an upper bound."
+  expect complaint_about<u64>() == "`n` needs an upper bound."
+  expect complaint_about<Empty>() == "`n` has no values from 201 to 100."
+  expect complaint_about<Even>()
+    == "`n` has the rule `it % 2 == 0`. Write only ranges, as in `1 <= it <= 9`."
+}
