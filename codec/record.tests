@@ -1,0 +1,65 @@
+import ./samples { sample, small_layout }
+
+type Tick = Int where 100 <= it <= 115
+type Length = u8 where 1 <= it <= 6
+type Ticks = Int where -2 <= it <= 10
+
+// Its fields are out of order, and the span is bounded by the record.
+data Small {
+  deltas: List<Ticks>,
+  span: Int,
+  first_sequence: u8,
+  runs: List<Run<Length>>,
+  start_tick: Tick,
+} where 0 <= span <= 20
+
+test "each field's bounds are read from the record" { expect layout<Small> == small_layout }
+
+test "a record is copied to a draft, and back" {
+  report = to_report<Small>(sample())
+  expect report.first_sequence == 0xa5 and report.start_tick == 103 and report.span == 6
+  expect report.runs.map(run => (run.is_received, run.length)) == [(true, 2), (false, 3), (true, 1)]
+  expect report.deltas == [0, 10, -2]
+  expect to_draft(report) == sample()
+}
+
+fn complaint_about<Report: record of ReportField>() -> Text {
+  _ = read_layout<Report>() catch refused { return refused.message }
+  "accepted"
+}
+
+data Shaped<Span, Runs, Deltas> {
+  first_sequence: u8,
+  start_tick: u8,
+  span: Span,
+  runs: Runs,
+  deltas: Deltas,
+}
+
+type GoodRuns = List<Run<Length>>
+
+test "a field with the wrong shape or range is refused" {
+  expect complaint_about<Shaped<u8, GoodRuns, List<u8>>>() == "accepted"
+  expect complaint_about<Shaped<u8, List<u8>, List<u8>>>() == "`runs` has to be a List of Run."
+  expect complaint_about<Shaped<u8, GoodRuns, u8>>()
+    == "`deltas` has to be a List of bounded integers."
+  expect complaint_about<Shaped<u8, GoodRuns, List<Int>>>() == "`deltas` needs a lower bound."
+  expect complaint_about<Shaped<i8, GoodRuns, List<u8>>>()
+    == "`span` counts packets, so it can't be negative."
+  expect complaint_about<Shaped<u8, List<Run<u8>>, List<u8>>>()
+    == "A run's length needs a lower bound of 1."
+}
+
+data Unfinished { first_sequence: u8, start_tick: u8 }
+data Misspelled { first_sequence: u8, start_time: u8 }
+data Entangled { first_sequence: u8, span: u8 } where span <= first_sequence
+data Counted { deltas: List<u8> } where deltas.size <= 9
+
+test "a record with other fields, or other rules, is refused" {
+  expect complaint_about<Unfinished>() == "A report needs a field named `span`."
+  expect complaint_about<Misspelled>() == "A report has no field named `start_time`."
+  expect complaint_about<Entangled>()
+    == "A report's `where` can only bound its numbers, unlike `span <= first_sequence`."
+  expect complaint_about<Counted>()
+    == "A report's `where` can only bound its numbers, unlike `deltas.size <= 9`."
+}
