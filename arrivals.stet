@@ -15,11 +15,13 @@
 pub module
 
 must be proved
+must only panic explicitly
 
 import ./codec/bounds
 import ./codec/draft
 import ./codec/record { layout, to_draft, to_report }
 import ./codec/refusal
+import ./codec/stream
 import ./codec/timeline
 import ./codec/wire
 
@@ -40,12 +42,22 @@ pub trait ReportField = record.ReportField
 // Returns the report of what a receiver saw. It's refused if a number won't fit its field. A
 // stretch of packets that's too long for one run becomes several.
 pub fn summarize<Report: Owned + record of ReportField>(seen: Arrivals) -> Report fails Refusal {
+  claim never panics
+  claim succeeds == seen.fit(layout<Report>)
+  claim if fails refused { seen.deserve(refused, layout<Report>) }
+  claim if succeeds { is_valid(result) and seen.are_told_by(to_draft(result)) }
+
   to_report<Report>(timeline.summarize(seen, layout<Report>))
 }
 
 // Returns the report that has these numbers, unless they break a rule. Use it if you work out the
 // runs and deltas yourself, since putting a bad number straight into your record would panic.
 pub fn from_draft<Report: Owned + record of ReportField>(numbers: Draft) -> Report fails Refusal {
+  claim never panics
+  claim succeeds == numbers.is_valid(layout<Report>)
+  claim if fails refused { numbers.deserves(refused, layout<Report>) }
+  claim if succeeds { to_draft(result) == numbers }
+
   numbers.check(layout<Report>)
   to_report<Report>(numbers)
 }
@@ -53,20 +65,53 @@ pub fn from_draft<Report: Owned + record of ReportField>(numbers: Draft) -> Repo
 // Returns the bytes to send. It refuses a report whose runs don't add up to its span, or that
 // doesn't have one delta for each packet that arrived.
 pub fn encode<Report: Owned + record of ReportField>(report: Report) -> List<u8> fails Refusal {
+  claim never panics
+  claim succeeds == is_valid(report)
+  claim if fails refused { to_draft(report).deserves(refused, layout<Report>) }
+  claim if succeeds { is_encoding(result, report) }
+  claim if succeeds {
+    result.size == (wire.bits_needed(to_draft(report), layout<Report>) + 7) / 8
+  }
+
   wire.encode(to_draft(report), layout<Report>)
 }
 
 // Returns the report that was sent. The bytes have to be one whole report, and nothing more.
 pub fn decode<Report: Owned + record of ReportField>(bytes: [u8]) -> Report
     fails Refusal | Malformed {
+  claim never panics
+  claim if succeeds { is_valid(result) and is_encoding(bytes, result) }
+  claim every sent: Report {
+    if is_valid(sent) and is_encoding(bytes, sent) { succeeds and identical(result, sent) }
+  }
+
   to_report<Report>(wire.decode(bytes, layout<Report>))
 }
 
 // Returns what the receiver saw. It refuses what `encode` does, and deltas that add up to a tick
 // that an Int can't hold.
 pub fn expand<Report: Owned + record of ReportField>(report: Report) -> Arrivals fails Refusal {
+  claim never panics
+  claim if succeeds { is_valid(report) and result.are_told_by(to_draft(report)) }
+  claim every seen: Arrivals {
+    if is_valid(report) and seen.are_told_by(to_draft(report)) { succeeds and result == seen }
+  }
+
   timeline.expand(to_draft(report), layout<Report>)
 }
 
 // Returns the bounds that were read from the record. Each has a `width()` in bits.
 pub fn layout_of<Report: Owned + record of ReportField>() -> Layout { layout<Report> }
+
+// Whether a report keeps every rule.
+pub spec fn is_valid<Report: Owned + record of ReportField>(report: Report) -> Bool {
+  to_draft(report).is_valid(layout<Report>)
+}
+
+// Whether the bytes are this report's, in the wire format.
+pub spec fn is_encoding<Report: Owned + record of ReportField>(
+  bytes: [u8],
+  report: Report,
+) -> Bool {
+  stream.holds(bytes, wire.report_bits(to_draft(report), layout<Report>))
+}

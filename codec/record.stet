@@ -84,8 +84,14 @@ pub fn to_draft<Report: record of ReportField>(report: Report) -> Draft {
   draft
 }
 
-// The draft has to be within the record's bounds.
 pub fn to_report<Report: record of ReportField>(draft: Draft) -> Report {
+  proved require draft.is_within(layout<Report>)
+  claim never panics
+  claim to_draft(result) == draft
+  claim every report: Report {
+    if to_draft(report) == draft { identical(result, report) }
+  }
+
   Report { for part<F> => F.load(part.name, draft) } catch _ { outside_bounds() }
 }
 

@@ -128,6 +128,9 @@ fn put_deltas(edit writer: Writer, deltas: [Int], bounds: Bounds) {
 // the bits of a valid value come next, it returns that value.
 
 pub fn decode(bytes: [u8], layout: Layout) -> Draft fails Refusal | Malformed {
+  claim never panics
+  claim terminates
+
   // It accepts the encoding of a valid report, and nothing else.
   claim if succeeds {
     result.is_valid(layout) and holds(bytes, report_bits(result, layout))
