@@ -18,11 +18,11 @@ pub fn Bounds.width(self) -> Width {
 }
 
 // Returns what's sent for a value, which is its distance above the lowest one.
-pub fn Bounds.to_code(self, value: Int) -> u64 {
+internal fn Bounds.to_code(self, value: Int) -> u64 {
   require @low <= value <= @high
 
   u64(i128(value) - @low)
 }
 
 // Undoes `to_code`. A code from the network may stand for more than `high`, or than any Int.
-pub fn Bounds.from_code(self, code: u64) -> i128 { i128(@low) + i128(code) }
+internal fn Bounds.from_code(self, code: u64) -> i128 { i128(@low) + i128(code) }

@@ -29,6 +29,7 @@ pub fn to_runs(statuses: [Bool], longest: Int) -> List<Run<Int>> {
 
   var runs = List<Run<Int>>(), start = 0
   while start < statuses.size {
+    decreases statuses.size - start
     invariant 0 <= start <= statuses.size and statuses_in(runs) == statuses[..start]
     invariant every run in runs { 1 <= run.length <= longest }
     invariant are_longest(runs, longest)

@@ -19,7 +19,7 @@ import ./stream {
 }
 
 // The bytes aren't one whole report. Spare bytes and padding that isn't zero are refused, since
-// they're what a peer with other bounds sends, and its numbers would be misread.
+// they suggest a peer with other bounds, whose numbers would be misread.
 pub type Malformed = truncated | trailing_bytes | nonzero_padding
 
 Malformed is Shown {
