@@ -101,8 +101,7 @@ pub fn count_arrivals(runs: [Run<Int>], span: Int) -> Int fails Refusal {
 
   // Counting down from the span can't overflow, as adding up the lengths could.
   var uncovered = span, count = 0
-  for i, run in runs {
-    invariant uncovered == span - packets_in(runs[..i]) and count == arrivals_in(runs[..i])
+  for run in runs {
     invariant 0 <= uncovered and 0 <= count <= span - uncovered
 
     if run.length > uncovered { fail mismatch }

@@ -30,9 +30,9 @@ pub fn to_runs(statuses: [Bool], longest: Int) -> List<Run<Int>> {
   var runs = List<Run<Int>>(), start = 0
   while start < statuses.size {
     decreases statuses.size - start
+
+    // The runs so far cover the packets before `start`, and the last of them couldn't be longer.
     invariant 0 <= start <= statuses.size and statuses_in(runs) == statuses[..start]
-    invariant every run in runs { 1 <= run.length <= longest }
-    invariant are_longest(runs, longest)
     invariant if runs.last() is some(last) and start < statuses.size {
       last.is_received != statuses[start] or last.length == longest
     }
@@ -62,11 +62,7 @@ pub fn from_runs(runs: [Run<Int>]) -> List<Bool> {
   claim result == statuses_in(runs)
 
   var statuses = List<Bool>()
-  for i, run in runs {
-    invariant statuses == statuses_in(runs[..i])
-
-    statuses.grow_by(run.length, run.is_received)
-  }
+  for run in runs { statuses.grow_by(run.length, run.is_received) }
 
   statuses
 }

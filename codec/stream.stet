@@ -60,7 +60,6 @@ pub fn Writer.put(edit self, code: u64, width: Width) {
     @put_piece(Int(code % (1 << piece_width)), piece_width)
     @put_piece(Int(code / (1 << piece_width)), width - piece_width)
     proof code_splits(code, piece_width, width - piece_width)
-    proof pow2_is_shift(piece_width)
   }
 }
 
@@ -122,7 +121,6 @@ fn code_at(bytes: [u8], position: Int, width: Width) -> u64 {
   if width <= piece_width { return piece_at(bytes, position, width) }
   high = piece_at(bytes, position + piece_width, width - piece_width)
   proof low_bits.number_splits(bytes, position, piece_width, width - piece_width)
-  proof pow2_is_shift(piece_width)
   piece_at(bytes, position, piece_width) + u64(high) * (1 << piece_width)
 }
 

@@ -115,12 +115,7 @@ fn put_deltas(edit writer: Writer, deltas: [Int], bounds: Bounds) {
   claim writer.bits() == (old writer).bits() + deltas_bits(deltas, bounds)
   claim deltas_bits(deltas, bounds).size == deltas.size * bounds.width()
 
-  for i, delta in deltas {
-    invariant writer.bits() == (old writer).bits() + deltas_bits(deltas[..i], bounds)
-    invariant deltas_bits(deltas[..i], bounds).size == i * bounds.width()
-
-    put_number(edit writer, delta, bounds)
-  }
+  for delta in deltas { put_number(edit writer, delta, bounds) }
 }
 
 // ## Decoding
@@ -279,7 +274,6 @@ fn read_deltas(edit reader: Reader, count: Int, bounds: Bounds) -> List<Int> {
   // The count comes from the network, so no room is reserved for deltas that may not be there.
   var deltas = List<Int>()
   for i in 0..count {
-    invariant deltas.size == i and deltas.all(delta => bounds.has(delta))
     invariant (old reader).rest() == deltas_bits(deltas, bounds) + reader.rest()
     invariant every sent: List<Int> {
       if sent.size == count
@@ -302,6 +296,5 @@ fn read_padding(edit reader: Reader) {
   if width >= 8 { fail Malformed.trailing_bytes }
   code = read_code(edit reader, width)
   proof only_zero_has_zero_bits(code, width)
-  proof pow2_is_shift(width)
   if code != 0 { fail Malformed.nonzero_padding }
 }

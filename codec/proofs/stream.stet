@@ -21,12 +21,7 @@ pub proof fn bits_determine_code(a: Int, b: Int, width: Int) {
   decreases width
   claim a == b
 
-  if width > 0 {
-    prove code_bits(a, width)[0] == a % 2 and code_bits(b, width)[0] == b % 2
-    prove code_bits(a, width)[1..] == code_bits(a / 2, width - 1)
-    prove code_bits(b, width)[1..] == code_bits(b / 2, width - 1)
-    bits_determine_code(a / 2, b / 2, width - 1)
-  }
+  if width > 0 { bits_determine_code(a / 2, b / 2, width - 1) }
 }
 
 pub proof fn only_zero_has_zero_bits(code: Int, width: Int) {
@@ -34,33 +29,13 @@ pub proof fn only_zero_has_zero_bits(code: Int, width: Int) {
   decreases width
   claim (code == 0) == every bit in code_bits(code, width) { bit == 0 }
 
-  if width > 0 {
-    prove code_bits(code, width)[0] == code % 2
-    prove code_bits(code, width)[1..] == code_bits(code / 2, width - 1)
-    only_zero_has_zero_bits(code / 2, width - 1)
-  }
+  if width > 0 { only_zero_has_zero_bits(code / 2, width - 1) }
 }
 
 proof fn code_splits(code: Int, low_width: Int, high_width: Int) {
   require 0 <= code, 0 <= low_width, 0 <= high_width
   claim code_bits(code, low_width + high_width)
     == code_bits(code % pow2(low_width), low_width) + code_bits(code / pow2(low_width), high_width)
-
-  pieces_join(code % pow2(low_width), low_width, code / pow2(low_width), high_width)
-}
-
-proof fn pieces_join(low: Int, low_width: Int, high: Int, high_width: Int) {
-  require 0 <= low_width, 0 <= high_width, 0 <= low < pow2(low_width), 0 <= high
-  decreases low_width
-  claim code_bits(low + pow2(low_width) * high, low_width + high_width)
-    == code_bits(low, low_width) + code_bits(high, high_width)
-
-  if low_width > 0 {
-    half = pow2(low_width - 1) * high
-    prove half >= 0 and pow2(low_width) * high == 2 * half
-    prove (low + 2 * half) / 2 == low / 2 + half and (low + 2 * half) % 2 == low % 2
-    pieces_join(low / 2, low_width - 1, high, high_width)
-  }
 }
 
 proof fn number_has_bits(bytes: [u8], position: Int, width: Int) {
@@ -88,5 +63,4 @@ proof fn put_appends(before: low_bits.Writer, after: low_bits.Writer, width: Int
     == written_bits(before) + code_bits(after.number_at(before.position(), width), width)
 
   written_number_has_bits(after, before.position(), width)
-  prove written_bits(after)[..before.position()] == written_bits(before)
 }

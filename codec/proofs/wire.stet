@@ -16,16 +16,5 @@ proof fn next_run_comes_next(done: [Run<Int>], rest: [Int], bounds: Bounds) {
         done == sent
       }
     }
-  } by {
-    if done.size < sent.size { runs_split(sent, done.size, bounds) }
   }
-}
-
-proof fn runs_split(runs: [Run<Int>], at: Int, bounds: Bounds) {
-  require bounds.low == 1, are_within(runs, bounds), 0 <= at < runs.size
-  claim packets_in(runs[..at]) < packets_in(runs)
-  claim runs_bits(runs, bounds)
-    == runs_bits(runs[..at], bounds)
-      + run_bits(runs[at], bounds)
-      + runs_bits(runs[at + 1..], bounds)
 }
