@@ -61,6 +61,8 @@ pub spec fn Arrivals.deserve(self, refusal: Refusal, layout: Layout) -> Bool {
 }
 
 pub fn summarize(arrivals: Arrivals, layout: Layout) -> Draft fails Refusal {
+  claim never panics
+  claim terminates
   claim succeeds == arrivals.fit(layout)
   claim if fails refusal { arrivals.deserve(refusal, layout) }
   claim if succeeds { result.is_valid(layout) and arrivals.are_told_by(result) }
@@ -105,6 +107,8 @@ fn to_deltas(start: Int, ticks: [Int?], bounds: Bounds) -> List<Int> {
 }
 
 pub fn expand(draft: Draft, layout: Layout) -> Arrivals fails Refusal {
+  claim never panics
+  claim terminates
   claim if succeeds { draft.is_valid(layout) and result.are_told_by(draft) }
   claim every seen: Arrivals {
     if draft.is_valid(layout) and seen.are_told_by(draft) { succeeds and result == seen }

@@ -70,6 +70,9 @@ pub spec fn bits_needed(draft: Draft, layout: Layout) -> Int {
 // ## Encoding
 
 pub fn encode(draft: Draft, layout: Layout) -> List<u8> fails Refusal {
+  claim never panics
+  claim terminates
+
   // Only a report that keeps the rules becomes bytes, and every such report does.
   claim succeeds == draft.is_valid(layout)
   claim if fails refusal { draft.deserves(refusal, layout) }
