@@ -38,10 +38,9 @@ test "a gap that overflows an Int is refused, and doesn't wrap into range" {
 
 test "deltas that lead past the last Int are refused" {
   draft = Draft { ..sample(), span: 2, runs: [received(2)], deltas: [0, Int.max_value()] }
-  expect expand(draft, Layout { ..small_layout, delta: any_int }) fails Refusal {
-    field: :delta(1),
-    rule: :tick_fits,
-  }
+  refusal = Refusal { field: :delta(1), rule: :tick_fits }
+  expect expand(draft, Layout { ..small_layout, delta: any_int }) fails given and given == refusal
+  expect "{refusal}" == "deltas[1] must lead to a tick that fits in 64 bits"
 }
 
 test "a report whose runs don't add up isn't expanded" {

@@ -76,3 +76,11 @@ test "a code that stands for more than any Int is refused" {
     rule: :in_range(_, 9_223_372_036_854_775_812),
   }
 }
+
+test "each kind of malformed input has its own message" {
+  expect Malformed.all.map(problem => "{problem}") == [
+    "the bytes end before the report does",
+    "there are more bytes after the report",
+    "the bits after the report aren't zeros",
+  ]
+}
