@@ -11,3 +11,12 @@
 4. The runs of a report add up to the packets that it covers, and each packet that arrived has one delta.
 5. A report that breaks a rule gives me no bytes, and I'm told a field and a rule that it really broke.
 6. No bytes from the network can crash the decoder, or give me a report that breaks a rule.
+
+## Other rules
+- If a report breaks several rules, the refusal names the first that's found, going through the fields in the order that they're sent.
+- The fields are sent in one order, whatever their order in the record.
+- Neighboring runs may have the same status even where one run would do, and they're decoded as they were sent.
+- A report of no packets is allowed if `span`'s lower bound is 0.
+- Only `start_tick` and the deltas are bounded, so an arrival's tick may be past `start_tick`'s range. `expand` refuses deltas that lead to a tick that an Int can't hold, though `encode` and `decode` carry them.
+- `decode` refuses spare bytes after a report, and padding that isn't zero, so a report has just one encoding.
+- A bound has to fit an Int, so a `u64` field needs an upper bound of its own.
