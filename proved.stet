@@ -1,5 +1,8 @@
 // Laws about several calls. This file is only here for its proofs, and users can't import it.
 
+// The same line in arrivals.stet only covers what that file imports.
+must be proved
+
 import ./arrivals { Arrivals, Bounds, Draft, Layout, Run }
 import ./codec/record
 import ./codec/timeline
