@@ -53,6 +53,22 @@ pub proof fn bounds_are_as_declared(report: Feedback) {
   claim record.to_draft(report).is_within(layout)
 }
 
+// The other claims speak of a record through `to_draft`, which the code calls too. This says that
+// it takes each number from the right field.
+pub proof fn fields_are_copied(report: Feedback) {
+  spec draft = record.to_draft(report)
+
+  claim draft.first_sequence == report.first_sequence
+  claim draft.start_tick == report.start_tick
+  claim draft.span == report.span
+  claim draft.runs.size == report.runs.size and every i, run in report.runs {
+    draft.runs[i].is_received == run.is_received and draft.runs[i].length == run.length
+  }
+
+  claim draft.deltas.size == report.deltas.size
+    and every i, delta in report.deltas { draft.deltas[i] == Int(delta) }
+}
+
 pub proof fn record_reads_back(report: Feedback) {
   require arrivals.is_valid(report)
   claim arrivals.decode<Feedback>(arrivals.encode(report)) == report

@@ -21,8 +21,23 @@ pub data Limits {
   unreadable: Text? = none,
 }
 
+spec fn Limits.allow(self, number: Int) -> Bool {
+  (@low else number) <= number <= (@high else number)
+}
+
+spec fn meets(number: Int, rule: Rule) -> Bool {
+  (rule.range?.low?.whole else number) <= number <= (rule.range?.high?.whole else number)
+}
+
 // Adds a condition of a `where`. Of two limits on one side, the tighter one counts.
 pub fn Limits.narrow(edit self, rule: Rule) {
+  // No condition is forgotten, so no bits are spent on a number that one of them rules out.
+  claim if @unreadable is none {
+    (old @unreadable) is none and every number: Int {
+      @allow(number) == ((old self).allow(number) and meets(number, rule))
+    }
+  }
+
   if rule.range is some(range)
       and range.unit is :number
       and is_whole(range.low)
@@ -43,6 +58,11 @@ fn is_whole(end: End?) -> Bool {
 // Refuses limits that don't give a field one exact width. To ignore a condition would spend bits on
 // values that can't occur, and let the decoder meet numbers that the field can't hold.
 pub fn Limits.bounds(self, field: Str) -> Bounds fails Refused {
+  claim succeeds == (@unreadable is none and @low is some(a) and @high is some(b) and a <= b)
+  claim if succeeds {
+    every number: Int { result.has(number) == @allow(number) }
+  }
+
   if @unreadable is some(source) {
     fail Refused {
       message: "`{field}` has the rule `{source}`. Write only ranges, as in `1 <= it <= 9`.",

@@ -34,6 +34,18 @@ test "a type has the limits of the one beneath it too" {
   expect range_of<Micros>() == (0, (1 << 48) - 1)
 }
 
+type Looser = Closed where -50 <= it <= 500
+type Wider = u8 where it < 1_000
+type Twice = Int where 0 <= it <= 9, -5 <= it <= 99
+type Layered = Looser where it > 0
+
+test "a looser limit doesn't widen a tighter one that came before it" {
+  expect range_of<Looser>() == (-3, 100)
+  expect range_of<Wider>() == (0, 255)
+  expect range_of<Twice>() == (0, 9)
+  expect range_of<Layered>() == (1, 100)
+}
+
 test "a small integer type is its own range" {
   expect range_of<u8>() == (0, 255) and range_of<i8>() == (-128, 127)
   expect range_of<u16>() == (0, (1 << 16) - 1) and range_of<i16>() == (-(1 << 15), (1 << 15) - 1)
@@ -42,6 +54,8 @@ test "a small integer type is its own range" {
 
 type Positive = Int where it > 0
 type Even = u8 where it % 2 == 0
+type SmallEven = Even where it <= 10
+type Huge = u64 where it <= 18_000_000_000_000_000_000
 type Empty = Closed where it > 200
 
 test "a type that has no exact range is refused" {
@@ -51,4 +65,6 @@ test "a type that has no exact range is refused" {
   expect complaint_about<Empty>() == "`n` has no values from 201 to 100."
   expect complaint_about<Even>()
     == "`n` has the rule `it % 2 == 0`. Write only ranges, as in `1 <= it <= 9`."
+  expect complaint_about<SmallEven>() == complaint_about<Even>()
+  expect complaint_about<Huge>().starts_with("`n` has the rule `it <= 18_000_")
 }

@@ -15,6 +15,24 @@ data Small {
 
 test "each field's bounds are read from the record" { expect layout<Small> == small_layout }
 
+// The record tightens one side of each number, and is looser than its type on the other.
+data Narrowed {
+  first_sequence: u16,
+  start_tick: Tick,
+  span: u8,
+  runs: List<Run<Length>>,
+  deltas: List<Ticks>,
+} where -5 <= first_sequence < 1_024, start_tick >= 112, start_tick <= 999, 1 <= span <= 4_000
+
+test "the record's `where` bounds each of its numbers, and only the one that it names" {
+  expect layout<Narrowed> == Layout {
+    ..small_layout,
+    first_sequence: Bounds { low: 0, high: 1_023 },
+    start_tick: Bounds { low: 112, high: 115 },
+    span: Bounds { low: 1, high: 255 },
+  }
+}
+
 test "a record is copied to a draft, and back" {
   report = to_report<Small>(sample())
   expect report.first_sequence == 0xa5 and report.start_tick == 103 and report.span == 6
@@ -54,6 +72,7 @@ data Unfinished { first_sequence: u8, start_tick: u8 }
 data Misspelled { first_sequence: u8, start_time: u8 }
 data Entangled { first_sequence: u8, span: u8 } where span <= first_sequence
 data Counted { deltas: List<u8> } where deltas.size <= 9
+data Gapped { span: u8 } where span != 7
 
 test "a record with other fields, or other rules, is refused" {
   expect complaint_about<Unfinished>() == "A report needs a field named `span`."
@@ -62,4 +81,6 @@ test "a record with other fields, or other rules, is refused" {
     == "A report's `where` can only bound its numbers, unlike `span <= first_sequence`."
   expect complaint_about<Counted>()
     == "A report's `where` can only bound its numbers, unlike `deltas.size <= 9`."
+  expect complaint_about<Gapped>()
+    == "A report's `where` can only bound its numbers, unlike `span != 7`."
 }
