@@ -13,7 +13,7 @@
 6. No bytes from the network can crash the decoder, or give me a report that breaks a rule.
 
 ## Other rules
-- If a report breaks several rules, the refusal names the first that's found, going through the fields in the order that they're sent.
+- If a report breaks several rules, the refusal names the first that's found, going through the fields in the order that they're sent. The runs' lengths come before their sum, and the number of deltas before their values.
 - The fields are sent in one order, whatever their order in the record.
 - Neighboring runs may have the same status even where one run would do, and they're decoded as they were sent.
 - A report of no packets is allowed if `span`'s lower bound is 0.

@@ -44,7 +44,7 @@ pub trait ReportField = record.ReportField
 pub fn summarize<Report: Owned + record of ReportField>(seen: Arrivals) -> Report fails Refusal {
   claim never panics
   claim succeeds == seen.fit(layout<Report>)
-  claim if fails refused { seen.deserve(refused, layout<Report>) }
+  claim if fails refused { seen.deserve_first(refused, layout<Report>) }
   claim if succeeds { is_valid(result) and seen.are_told_by(to_draft(result)) }
 
   to_report<Report>(timeline.summarize(seen, layout<Report>))
@@ -55,7 +55,7 @@ pub fn summarize<Report: Owned + record of ReportField>(seen: Arrivals) -> Repor
 pub fn from_draft<Report: Owned + record of ReportField>(numbers: Draft) -> Report fails Refusal {
   claim never panics
   claim succeeds == numbers.is_valid(layout<Report>)
-  claim if fails refused { numbers.deserves(refused, layout<Report>) }
+  claim if fails refused { numbers.deserves_first(refused, layout<Report>) }
   claim if succeeds { to_draft(result) == numbers }
 
   numbers.check(layout<Report>)
@@ -67,7 +67,7 @@ pub fn from_draft<Report: Owned + record of ReportField>(numbers: Draft) -> Repo
 pub fn encode<Report: Owned + record of ReportField>(report: Report) -> List<u8> fails Refusal {
   claim never panics
   claim succeeds == is_valid(report)
-  claim if fails refused { to_draft(report).deserves(refused, layout<Report>) }
+  claim if fails refused { to_draft(report).deserves_first(refused, layout<Report>) }
   claim if succeeds { is_encoding(result, report) }
   claim if succeeds {
     result.size == (wire.bits_needed(to_draft(report), layout<Report>) + 7) / 8

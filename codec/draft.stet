@@ -69,11 +69,18 @@ pub spec fn Draft.deserves(self, refusal: Refusal, layout: Layout) -> Bool {
   }
 }
 
+// Whether the refusal is true, and no earlier field broke a rule.
+pub spec fn Draft.deserves_first(self, refusal: Refusal, layout: Layout) -> Bool {
+  @deserves(refusal, layout) and every other: Refusal {
+    if other.field.precedes(refusal.field) { not @deserves(other, layout) }
+  }
+}
+
 // Refuses the report if it breaks a rule. Of several, it names the first in the order of the
 // fields.
 pub fn Draft.check(self, layout: Layout) fails Refusal {
   claim succeeds == @is_valid(layout)
-  claim if fails refusal { @deserves(refusal, layout) }
+  claim if fails refusal { @deserves_first(refusal, layout) }
 
   _ = in_range(@first_sequence, layout.first_sequence, :first_sequence)
   _ = in_range(@start_tick, layout.start_tick, :start_tick)

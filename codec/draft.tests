@@ -38,3 +38,31 @@ test "lengths whose sum would wrap around to the span are refused" {
   draft = Draft { ..sample(), runs: [lost(most), lost(most), lost(5), received(3)] }
   expect draft.check(layout) fails Refusal { field: :runs, rule: :add_up_to_span(6) }
 }
+
+test "of several broken rules, the first in the order of the fields is named" {
+  var draft = Draft {
+    first_sequence: 256,
+    start_tick: 99,
+    span: 21,
+    runs: [received(7), lost(0)],
+    deltas: [11, -3],
+  }
+
+  expect draft.check(small_layout) fails Refusal { field: :first_sequence, .. }
+  draft.first_sequence = 0
+  expect draft.check(small_layout) fails Refusal { field: :start_tick, .. }
+  draft.start_tick = 100
+  expect draft.check(small_layout) fails Refusal { field: :span, .. }
+  draft.span = 5
+  expect draft.check(small_layout) fails Refusal { field: :run_length(0), .. }
+  draft.runs[0].length = 3
+  expect draft.check(small_layout) fails Refusal { field: :run_length(1), .. }
+  draft.runs[1].length = 1
+  expect draft.check(small_layout) fails Refusal { field: :runs, .. }
+  draft.span = 4
+  expect draft.check(small_layout) fails Refusal { field: :deltas, .. }
+  draft.deltas.push(0)
+  expect draft.check(small_layout) fails Refusal { field: :delta(0), .. }
+  draft.deltas[0] = 10
+  expect draft.check(small_layout) fails Refusal { field: :delta(1), .. }
+}

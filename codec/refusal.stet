@@ -15,6 +15,23 @@ pub type Rule =
   // Adding this delta to the tick before it would overflow an Int.
   | tick_fits
 
+// Whether a broken rule of this field is named ahead of one of the other's.
+pub spec fn Field.precedes(self, other: Field) -> Bool { @place() < other.place() }
+
+// The order is the wire's. The runs' sum is only known after their lengths, and the number of
+// deltas before any of them.
+spec fn Field.place(self) -> (Int, Int) {
+  match self {
+    :first_sequence => (0, 0)
+    :start_tick => (1, 0)
+    :span => (2, 0)
+    :run_length(index) => (3, index)
+    :runs => (4, 0)
+    :deltas => (5, 0)
+    :delta(index) => (6, index)
+  }
+}
+
 Field is Shown {
   fn text(self) -> Text {
     match self {

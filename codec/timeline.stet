@@ -60,11 +60,18 @@ pub spec fn Arrivals.deserve(self, refusal: Refusal, layout: Layout) -> Bool {
   }
 }
 
+// Whether the refusal is true, and no earlier field broke a rule.
+pub spec fn Arrivals.deserve_first(self, refusal: Refusal, layout: Layout) -> Bool {
+  @deserve(refusal, layout) and every other: Refusal {
+    if other.field.precedes(refusal.field) { not @deserve(other, layout) }
+  }
+}
+
 pub fn summarize(arrivals: Arrivals, layout: Layout) -> Draft fails Refusal {
   claim never panics
   claim terminates
   claim succeeds == arrivals.fit(layout)
-  claim if fails refusal { arrivals.deserve(refusal, layout) }
+  claim if fails refusal { arrivals.deserve_first(refusal, layout) }
   claim if succeeds { result.is_valid(layout) and arrivals.are_told_by(result) }
   claim if succeeds { are_longest(result.runs, layout.run_length.high) }
 
@@ -90,6 +97,7 @@ fn to_deltas(start: Int, ticks: [Int?], bounds: Bounds) -> List<Int> {
       and broken == bounds
       and found == all[i]
       and not bounds.has(found)
+      and every gap in all[..i] { bounds.has(gap) }
   }
 
   var deltas = List<Int>(), previous = start

@@ -27,6 +27,20 @@ test "too many packets, or too long a gap, is refused" {
   }
 }
 
+test "of several numbers that don't fit, the first in the order of the fields is named" {
+  var arrivals = Arrivals { first_sequence: 256, start_tick: 99, ticks: List.filled(21, none) }
+  arrivals.ticks[1] = 200
+  arrivals.ticks[2] = 300
+
+  expect summarize(arrivals, small_layout) fails Refusal { field: :first_sequence, .. }
+  arrivals.first_sequence = 0
+  expect summarize(arrivals, small_layout) fails Refusal { field: :start_tick, .. }
+  arrivals.start_tick = 100
+  expect summarize(arrivals, small_layout) fails Refusal { field: :span, .. }
+  arrivals.ticks.truncate(20)
+  expect summarize(arrivals, small_layout) fails Refusal { field: :delta(0), .. }
+}
+
 const any_int = Bounds { low: Int.min_value(), high: Int.max_value() }
 
 test "a gap that overflows an Int is refused, and doesn't wrap into range" {

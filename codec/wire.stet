@@ -75,7 +75,7 @@ pub fn encode(draft: Draft, layout: Layout) -> List<u8> fails Refusal {
 
   // Only a report that keeps the rules becomes bytes, and every such report does.
   claim succeeds == draft.is_valid(layout)
-  claim if fails refusal { draft.deserves(refusal, layout) }
+  claim if fails refusal { draft.deserves_first(refusal, layout) }
   claim if succeeds { holds(result, report_bits(draft, layout)) }
 
   // Nothing is sent but the fields, and the rest of the last byte.
