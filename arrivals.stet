@@ -92,6 +92,10 @@ pub fn decode<Report: Owned + record of ReportField>(bytes: [u8]) -> Report
 // that an Int can't hold.
 pub fn expand<Report: Owned + record of ReportField>(report: Report) -> Arrivals fails Refusal {
   claim never panics
+  claim if fails refused {
+    timeline.stops_expanding(refused, to_draft(report), layout<Report>)
+  }
+
   claim if succeeds { is_valid(report) and result.are_told_by(to_draft(report)) }
   claim every seen: Arrivals {
     if is_valid(report) and seen.are_told_by(to_draft(report)) { succeeds and result == seen }

@@ -114,9 +114,36 @@ fn to_deltas(start: Int, ticks: [Int?], bounds: Bounds) -> List<Int> {
   deltas
 }
 
+// Whether an Int can hold the tick that each of the deltas leads to.
+pub spec fn ticks_fit(start: Int, deltas: [Int]) -> Bool {
+  every count in 1..=deltas.size {
+    Int.min_value() <= start + deltas[..count].sum() <= Int.max_value()
+  }
+}
+
+// Whether the refusal names the first delta that leads to a tick that an Int can't hold.
+spec fn names_overflow(refusal: Refusal, start: Int, deltas: [Int]) -> Bool {
+  refusal.rule is :tick_fits
+    and refusal.field is :delta(i)
+    and i < deltas.size
+    and ticks_fit(start, deltas[..i])
+    and not ticks_fit(start, deltas[..=i])
+}
+
+// Whether this is the reason that a report can't be expanded.
+pub spec fn stops_expanding(refusal: Refusal, draft: Draft, layout: Layout) -> Bool {
+  if draft.is_valid(layout) {
+    names_overflow(refusal, draft.start_tick, draft.deltas)
+  } else {
+    draft.deserves_first(refusal, layout)
+  }
+}
+
 pub fn expand(draft: Draft, layout: Layout) -> Arrivals fails Refusal {
   claim never panics
   claim terminates
+  claim succeeds == (draft.is_valid(layout) and ticks_fit(draft.start_tick, draft.deltas))
+  claim if fails refusal { stops_expanding(refusal, draft, layout) }
   claim if succeeds { draft.is_valid(layout) and result.are_told_by(draft) }
   claim every seen: Arrivals {
     if draft.is_valid(layout) and seen.are_told_by(draft) { succeeds and result == seen }
@@ -130,6 +157,8 @@ pub fn expand(draft: Draft, layout: Layout) -> Arrivals fails Refusal {
 
 fn to_ticks(start: Int, statuses: [Bool], deltas: [Int]) -> List<Int?> {
   proved require deltas.size == statuses.count_of(true)
+  claim succeeds == ticks_fit(start, deltas)
+  claim if fails refusal { names_overflow(refusal, start, deltas) }
   claim if succeeds {
     statuses_of(result) == statuses and gaps(start, result) == deltas
   }
@@ -143,6 +172,7 @@ fn to_ticks(start: Int, statuses: [Bool], deltas: [Int]) -> List<Int?> {
     invariant statuses_of(ticks) == statuses[..i] and used == statuses[..i].count_of(true)
     invariant used <= deltas.size and gaps(start, ticks) == deltas[..used]
     invariant tick == last_tick(start, ticks)
+    invariant tick == start + deltas[..used].sum() and ticks_fit(start, deltas[..used])
     invariant every seen: List<Int?> {
       if statuses_of(seen) == statuses and gaps(start, seen) == deltas { ticks == seen[..i] }
     }

@@ -1,4 +1,4 @@
-import ./samples { received, sample, small_layout }
+import ./samples { lost, received, sample, small_layout }
 
 fn seen(take ticks: List<Int?>) -> Arrivals {
   Arrivals { first_sequence: 0xa5, start_tick: 103, ticks }
@@ -55,6 +55,16 @@ test "deltas that lead past the last Int are refused" {
   refusal = Refusal { field: :delta(1), rule: :tick_fits }
   expect expand(draft, Layout { ..small_layout, delta: any_int }) fails given and given == refusal
   expect "{refusal}" == "deltas[1] must lead to a tick that fits in 64 bits"
+}
+
+test "a tick that won't fit is blamed on its delta, however many packets were lost before it" {
+  far = each(Int.min_value(), Int.max_value())
+  runs = [lost(2), received(1), lost(1), received(3)].list()
+  draft = Draft { ..sample(), span: 7, runs, deltas: [-103, far, far, 0] }
+  expect expand(draft, Layout { ..small_layout, delta: any_int }) fails Refusal {
+    field: :delta(2),
+    rule: :tick_fits,
+  }
 }
 
 test "a report whose runs don't add up isn't expanded" {
