@@ -76,7 +76,7 @@ For any bounds, on reports in plain numbers:
 - A field's width is enough for its range, and one bit fewer wouldn't be. An encoding is those widths and a bit for each run, rounded up to a byte.
 - `decode` accepts only the encodings of valid reports, so their runs add up too.
 - `summarize`, `encode`, `decode` and `expand` always end, and no input makes one panic, short of running out of memory.
-- A refusal from `summarize`, `from_draft`, `encode` or `expand` names a field and a rule that it really broke, and no earlier field broke one.
+- A refusal from `summarize`, `from_draft`, `encode`, `decode` or `expand` names a field and a rule that it really broke, and no earlier field broke one.
 
 The code that reads a record's bounds and copies its fields can only be proved for a given record. proved.stet does that for one: its bounds are read as declared, both round trips hold, and none of the five calls panics. To prove the round trip for yours, make it `pub data` and add this:
 
@@ -89,5 +89,5 @@ pub proof fn reads_back(report: Feedback) {
 
 ## What's only tested
 - Reading the bounds of other records, and refusing bad declarations.
-- Which failure `decode` gives, and the wording of each message.
+- When `decode` fails with `Malformed`, and with which, and the wording of each message.
 - That the format in the proofs is the one above. It's compared with bits worked by hand, and with a plain encoder on generated bounds and arrivals.

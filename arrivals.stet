@@ -85,6 +85,10 @@ pub fn decode<Report: Owned + record of ReportField>(bytes: [u8]) -> Report
     if is_valid(sent) and is_encoding(bytes, sent) { succeeds and identical(result, sent) }
   }
 
+  claim if fails Refusal(refused) {
+    wire.bits_deserve(stream.byte_bits(bytes), refused, layout<Report>)
+  }
+
   to_report<Report>(wire.decode(bytes, layout<Report>))
 }
 

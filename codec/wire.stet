@@ -12,10 +12,11 @@
 part proofs/wire
 
 import ./bounds { Bounds, Width }
-import ./draft { Draft, Layout, Run, count_arrivals, packets_in }
-import ./refusal { Field, Refusal, in_range }
+import ./draft { Draft, Layout, Run, arrivals_in, count_arrivals, packets_in }
+import ./refusal { Field, Refusal, Rule, in_range }
 import ./stream {
-  Reader, Writer, bits_determine_code, code_bits, holds, is_padding, only_zero_has_zero_bits,
+  Reader, Writer, bits_determine_code, byte_bits, code_bits, holds, is_padding,
+  only_zero_has_zero_bits,
 }
 
 // The bytes aren't one whole report. Spare bytes and padding that isn't zero are refused, since
@@ -65,6 +66,69 @@ pub spec fn bits_needed(draft: Draft, layout: Layout) -> Int {
     + layout.span.width()
     + draft.runs.size * (1 + layout.run_length.width())
     + draft.deltas.size * layout.delta.width()
+}
+
+// ## When bytes deserve a refusal
+
+// Whether the refusal is true of these bits, and they break no rule before the one that it names.
+pub spec fn bits_deserve(bits: [Int], refusal: Refusal, layout: Layout) -> Bool {
+  any so_far: Draft { leads_to(so_far, refusal, bits, layout) }
+}
+
+// Whether the bits start with the fields of `so_far` that come before the refused one, and what's
+// next breaks the rule. Its lists have just the items that come before.
+spec fn leads_to(so_far: Draft, refusal: Refusal, bits: [Int], layout: Layout) -> Bool {
+  first_sequence = number_bits(so_far.first_sequence, layout.first_sequence)
+  start_tick = number_bits(so_far.start_tick, layout.start_tick)
+  header = first_sequence + start_tick + number_bits(so_far.span, layout.span)
+
+  so_far.is_within(layout) and match refusal.field {
+    :first_sequence => breaks_range(bits, [], refusal.rule, layout.first_sequence)
+    :start_tick => breaks_range(bits, first_sequence, refusal.rule, layout.start_tick)
+    :span => breaks_range(bits, first_sequence + start_tick, refusal.rule, layout.span)
+    :run_length(_) | :runs => header.is_prefix_of(bits)
+      and breaks_runs(bits[header.size..], so_far.runs, refusal, so_far.span, layout.run_length)
+    :deltas => false  // The runs say how many to read.
+    :delta(i) => packets_in(so_far.runs) == so_far.span
+      and i == so_far.deltas.size
+      and i < arrivals_in(so_far.runs)
+      and breaks_range(bits, report_bits(so_far, layout), refusal.rule, layout.delta)
+  }
+}
+
+// Whether the bits start with `before`, and then have the number that the rule quotes, which is out
+// of range.
+spec fn breaks_range(bits: [Int], before: [Int], rule: Rule, bounds: Bounds) -> Bool {
+  rule is :in_range(broken, found)
+    and broken == bounds
+    and bounds.high < found < bounds.low + (1 << bounds.width())
+    and (before + number_bits(found, bounds)).is_prefix_of(bits)
+}
+
+// Whether the bits start with these runs, and either the next one's length is out of range, or the
+// last one overshoots the span.
+spec fn breaks_runs(
+  bits: [Int],
+  runs: [Run<Int>],
+  refusal: Refusal,
+  span: Int,
+  bounds: Bounds,
+) -> Bool {
+  before = runs_bits(runs, bounds)
+
+  before.is_prefix_of(bits)
+    and if refusal.field is :run_length(i) {
+      i == runs.size
+        and packets_in(runs) < span
+        and before.size < bits.size
+        and breaks_range(bits[before.size + 1..], [], refusal.rule, bounds)
+    } else {
+      refusal.field is :runs
+        and refusal.rule is :add_up_to_span(quoted)
+        and quoted == span
+        and runs.last() is some(last)
+        and packets_in(runs) - last.length < span < packets_in(runs)
+    }
 }
 
 // ## Encoding
@@ -140,6 +204,8 @@ pub fn decode(bytes: [u8], layout: Layout) -> Draft fails Refusal | Malformed {
     }
   }
 
+  claim if fails Refusal(refusal) { bits_deserve(byte_bits(bytes), refusal, layout) }
+
   var reader = Reader.new(bytes)
   draft = read_report(edit reader, layout)
   read_padding(edit reader)
@@ -157,11 +223,21 @@ fn read_report(edit reader: Reader, layout: Layout) -> Draft {
     }
   }
 
+  claim if fails Refusal(refusal) { bits_deserve((old reader).rest(), refusal, layout) }
+
+  spec bits = reader.rest()
+
+  proof blame_first_sequence(bits, layout)
   first_sequence = read_number(edit reader, layout.first_sequence, :first_sequence)
+  proof blame_start_tick(bits, reader.rest(), layout, first_sequence)
   start_tick = read_number(edit reader, layout.start_tick, :start_tick)
+  proof blame_span(bits, reader.rest(), layout, first_sequence, start_tick)
   span = read_number(edit reader, layout.span, :span)
+  spec header = Draft { first_sequence, start_tick, span, runs: [], deltas: [] }
+  proof blame_runs(bits, reader.rest(), layout, header)
   runs = read_runs(edit reader, span, layout.run_length)
   arrival_count = count_arrivals(runs, span)
+  proof blame_delta(bits, reader.rest(), layout, Draft { ..header, runs })
   deltas = read_deltas(edit reader, arrival_count, layout.delta)
   Draft { first_sequence, start_tick, span, runs, deltas }
 }
@@ -199,6 +275,10 @@ fn read_number(edit reader: Reader, bounds: Bounds, field: Field) -> Int {
     }
   }
 
+  claim if fails Refusal(refusal) {
+    refusal.field == field and breaks_range((old reader).rest(), [], refusal.rule, bounds)
+  }
+
   in_range(bounds.from_code(read_code(edit reader, bounds.width())), bounds, field)
 }
 
@@ -211,6 +291,12 @@ fn read_run(edit reader: Reader, bounds: Bounds, index: Size) -> Run<Int> {
     if bounds.has(sent.length) and run_bits(sent, bounds).is_prefix_of((old reader).rest()) {
       succeeds and result == sent
     }
+  }
+
+  claim if fails Refusal(refusal) {
+    refusal.field == :run_length(index)
+      and (old reader).rest().size >= 1
+      and breaks_range((old reader).rest()[1..], [], refusal.rule, bounds)
   }
 
   is_received = read_code(edit reader, 1) == 1
@@ -232,9 +318,18 @@ fn read_runs(edit reader: Reader, span: Int, bounds: Bounds) -> List<Run<Int>> {
     }
   }
 
+  claim if succeeds { packets_in(result) >= span }
+  claim if succeeds and result.last() is some(last) { packets_in(result) - last.length < span }
+  claim if fails Refusal(refusal) {
+    refusal.field is :run_length(_) and any before: List<Run<Int>> {
+      are_within(before, bounds) and breaks_runs((old reader).rest(), before, refusal, span, bounds)
+    }
+  }
+
   var runs = List<Run<Int>>(), uncovered = span
   while uncovered > 0 {
     invariant are_within(runs, bounds) and uncovered == span - packets_in(runs)
+    invariant if runs.last() is some(last) { uncovered + last.length > 0 }
     invariant (old reader).rest() == runs_bits(runs, bounds) + reader.rest()
     invariant every sent: List<Run<Int>> {
       if are_within(sent, bounds)
@@ -271,6 +366,14 @@ fn read_deltas(edit reader: Reader, count: Int, bounds: Bounds) -> List<Int> {
         and sent.all(delta => bounds.has(delta))
         and deltas_bits(sent, bounds).is_prefix_of((old reader).rest()) {
       succeeds and result == sent
+    }
+  }
+
+  claim if fails Refusal(refusal) {
+    refusal.field is :delta(i) and i < count and any before: List<Int> {
+      before.size == i
+        and before.all(delta => bounds.has(delta))
+        and breaks_range((old reader).rest(), deltas_bits(before, bounds), refusal.rule, bounds)
     }
   }
 

@@ -69,6 +69,18 @@ test "bytes that break a rule are refused, with the field and the rule" {
     == "deltas[1] must be from -2 to 10, but is 11"
 }
 
+test "a bad number in the header is refused in its own field's name" {
+  bounds = Bounds { low: 1, high: 3 }
+  layout = Layout { ..small_layout, first_sequence: bounds, start_tick: bounds, span: bounds }
+  (picture, field) = each(
+    ("11 11 11", Field.first_sequence),
+    ("00 11 11", Field.start_tick),
+    ("00 00 11", Field.span),
+  )
+  expect decode(packed(picture), layout) fails Refusal(refusal)
+    and refusal == Refusal { field, rule: :in_range(bounds, 4) }
+}
+
 test "a code that stands for more than any Int is refused" {
   layout = Layout { ..small_layout, first_sequence: Bounds { low: 5, high: Int.max_value() } }
   expect decode(List.filled(16, u8(0xff)), layout) fails Refusal {
