@@ -89,5 +89,6 @@ pub proof fn reads_back(report: Feedback) {
 
 ## What's only tested
 - Reading the bounds of other records, and refusing bad declarations.
-- When `decode` fails with `Malformed`, and with which, and the wording of each message.
+- When `decode` fails with `Malformed`, and with which. It's compared with a plain reader, on good bytes and bad.
+- The wording of each message.
 - That the format in the proofs is the one above. It's compared with bits worked by hand, and with a plain encoder on generated bounds and arrivals.
