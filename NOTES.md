@@ -1,6 +1,7 @@
 # Notes
 
 ## Open questions about the spec
+- The spec sets no limit on a bound, but a few bytes can stand for a whole span, and with a huge one they used up all memory. So `span`'s upper bound is now at most 1,048,576, and a wider one, such as a plain `u32`, stops the build. A limit on each call would allow any bound, but would refuse some reports that are within it, against rule 1. Is that the right limit?
 - The spec names three bounded fields: sequence span, run length and delta ticks. Those alone don't say which packets a report is about, or what its first delta is measured from. So a report also has `first_sequence` and `start_tick`, and a record has exactly these five fields. Should a developer be able to add others, such as a stream's id?
 - A value of a bounded type can't be out of range, so the declared record can never hold an out-of-range report. Such a report is refused where it can exist: as plain numbers, as arrival times, or as bytes.
 
@@ -10,7 +11,7 @@
 3. Each field takes the fewest bits that can tell the values of its range apart.
 4. The runs of a report add up to the packets that it covers, and each packet that arrived has one delta.
 5. A report that breaks a rule gives me no bytes, and I'm told a field and a rule that it really broke.
-6. No bytes from the network can crash the decoder, or give me a report that breaks a rule.
+6. No bytes from the network can crash `decode` or `expand`, make them hold more packets than my `span` allows, which is at most 1,048,576, or give me a report that breaks a rule.
 
 ## Other rules
 - If a report breaks several rules, the refusal names the first that's found, going through the fields in the order that they're sent. The runs' lengths come before their sum, and the number of deltas before their values.

@@ -55,11 +55,13 @@ The record has these five fields, in any order. Each number is an integer type w
 |-|-|
 | `first_sequence` | The sequence number of the first packet. The rest follow in order, and wrapping them is up to you. |
 | `start_tick` | The tick that the first delta is measured from, such as the first arrival's. If your clock outgrows the field, subtract the same amount from it and from each arrival. |
-| `span` | How many packets are covered. It can't be negative. |
+| `span` | How many packets are covered. It can't be negative, and its upper bound is at most 1,048,576. |
 | `runs` | Each has `is_received` and a `length`, whose lower bound has to be 1. The lengths add up to `span`. |
 | `deltas` | One for each packet that arrived: the ticks since the previous one in sequence that did. Allow negative ones if packets can be reordered. |
 
-If a gap is too long for a delta, end the report before that packet, and begin another with a new `start_tick`. Keep `span`'s upper bound near what you need, since a few bytes from a peer can make `decode` and `expand` use memory for that many packets.
+If a gap is too long for a delta, end the report before that packet, and begin another with a new `start_tick`.
+
+A few bytes from a peer can make `decode` and `expand` use memory for as many packets as `span` allows, so keep its upper bound near what you need. One above 1,048,576 stops the build, and so a `u32` needs a bound of its own. At that limit, the largest reports were measured to take about 60 MB.
 
 ## The format
     first_sequence, start_tick, span
@@ -75,6 +77,7 @@ For any bounds, on reports in plain numbers:
 - Arrivals that fit the bounds come back exactly after `summarize`, `encode`, `decode` and `expand`. A stretch is only split where a run is full.
 - A field's width is enough for its range, and one bit fewer wouldn't be. An encoding is those widths and a bit for each run, rounded up to a byte.
 - `decode` accepts only the encodings of valid reports, so their runs add up too.
+- What `decode` returns has no more runs or deltas than its span, and what `expand` returns has one tick for each packet of it.
 - `summarize`, `encode`, `decode` and `expand` always end, and no input makes one panic, short of running out of memory.
 - A refusal from `summarize`, `from_draft`, `encode`, `decode` or `expand` names a field and a rule that it really broke, and no earlier field broke one.
 

@@ -99,7 +99,7 @@ pub fn Draft.check(self, layout: Layout) fails Refusal {
 pub fn count_arrivals(runs: [Run<Int>], span: Int) -> Int fails Refusal {
   proved require span >= 0, every run in runs { run.length >= 1 }
   claim if packets_in(runs) == span {
-    succeeds and result == arrivals_in(runs) and result >= 0
+    succeeds and result == arrivals_in(runs) and 0 <= result <= span
   } else {
     fails refusal and refusal == Refusal { field: :runs, rule: :add_up_to_span(span) }
   }

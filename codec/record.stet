@@ -21,6 +21,12 @@ table Slot       | shape: Shape {
   deltas         | :numbers
 }
 
+// The highest upper bound that `span` may have. A few bytes can stand for a whole span, so this is
+// what limits the memory that a peer can make `decode` and `expand` use. It's more than a tenth of
+// a second of full-size packets at 100 Gbit/s. The limit is on the declaration, and not on each
+// call, so that every report within the declared bounds can still be decoded.
+const max_span = 1 << 20
+
 // The layout is worked out when the program is built, and a bad declaration stops the build.
 pub const layout<Report: record of ReportField>: Layout = read_layout<Report>()
 
@@ -46,6 +52,12 @@ fn read_layout<Report: record of ReportField>() -> Layout fails Refused {
   delta = read_bounds<Report>(:deltas)
   if span.low < 0 {
     fail Refused { message: "`span` counts packets, so it can't be negative." }
+  }
+
+  if span.high > max_span {
+    fail Refused {
+      message: "`span` needs an upper bound of at most {max_span}, or a peer could use up memory.",
+    }
   }
 
   // A lone packet needs a run of 1, and runs of 0 would leave no way to tell where the runs end.

@@ -68,6 +68,19 @@ test "a field with the wrong shape or range is refused" {
     == "A run's length needs a lower bound of 1."
 }
 
+type LongestSpan = Int where 0 <= it <= 1_048_576
+type TooLongSpan = Int where 0 <= it <= 1_048_577
+type AnyCount = Int where 1 <= it <= 9_223_372_036_854_775_807
+
+test "a span that would let a few bytes use up memory is refused" {
+  complaint = "`span` needs an upper bound of at most 1048576, or a peer could use up memory."
+  expect complaint_about<Shaped<TooLongSpan, GoodRuns, List<u8>>>() == complaint
+  expect complaint_about<Shaped<AnyCount, List<Run<AnyCount>>, List<u8>>>() == complaint
+
+  // A run's length needs no such limit, since the runs have to add up to the span.
+  expect complaint_about<Shaped<LongestSpan, List<Run<AnyCount>>, List<u8>>>() == "accepted"
+}
+
 data Unfinished { first_sequence: u8, start_tick: u8 }
 data Misspelled { first_sequence: u8, start_time: u8 }
 data Entangled { first_sequence: u8, span: u8 } where span <= first_sequence

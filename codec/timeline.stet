@@ -144,6 +144,7 @@ pub fn expand(draft: Draft, layout: Layout) -> Arrivals fails Refusal {
   claim terminates
   claim succeeds == (draft.is_valid(layout) and ticks_fit(draft.start_tick, draft.deltas))
   claim if fails refusal { stops_expanding(refusal, draft, layout) }
+  claim if succeeds { result.ticks.size == draft.span }
   claim if succeeds { draft.is_valid(layout) and result.are_told_by(draft) }
   claim every seen: Arrivals {
     if draft.is_valid(layout) and seen.are_told_by(draft) { succeeds and result == seen }

@@ -204,6 +204,9 @@ pub fn decode(bytes: [u8], layout: Layout) -> Draft fails Refusal | Malformed {
     }
   }
 
+  // A delta may take no bits, so it's the span that limits the lists, and not the bytes.
+  claim if succeeds { max(result.runs.size, result.deltas.size) <= result.span }
+
   claim if fails Refusal(refusal) { bits_deserve(byte_bits(bytes), refusal, layout) }
 
   var reader = Reader.new(bytes)
@@ -223,6 +226,7 @@ fn read_report(edit reader: Reader, layout: Layout) -> Draft {
     }
   }
 
+  claim if succeeds { max(result.runs.size, result.deltas.size) <= result.span }
   claim if fails Refusal(refusal) { bits_deserve((old reader).rest(), refusal, layout) }
 
   spec bits = reader.rest()
@@ -318,7 +322,7 @@ fn read_runs(edit reader: Reader, span: Int, bounds: Bounds) -> List<Run<Int>> {
     }
   }
 
-  claim if succeeds { packets_in(result) >= span }
+  claim if succeeds { result.size <= span <= packets_in(result) }
   claim if succeeds and result.last() is some(last) { packets_in(result) - last.length < span }
   claim if fails Refusal(refusal) {
     refusal.field is :run_length(_) and any before: List<Run<Int>> {

@@ -1,0 +1,57 @@
+// Decodes and expands the reports that take the most memory, under the widest span that may be
+// declared. A peer can send either of the first two in a few bytes.
+
+import arrivals { Arrivals, Run }
+
+const longest = 1_048_576
+
+type Zero = Int where it == 0
+type Span = Int where 0 <= it <= longest
+type RunLength = Int where 1 <= it <= 9_223_372_036_854_775_807
+
+// A delta takes no bits, so the bytes don't limit how many there are.
+data Feedback {
+  first_sequence: Zero,
+  start_tick: Zero,
+  span: Span,
+  runs: List<Run<RunLength>>,
+  deltas: List<Zero>,
+}
+
+fn reads_back(take ticks: List<Int?>, size: Int) -> Bool {
+  seen = Arrivals { first_sequence: 0, start_tick: 0, ticks }
+  bytes = arrivals.encode(arrivals.summarize<Feedback>(seen))
+  bytes.size == size and arrivals.expand(arrivals.decode<Feedback>(bytes)) == seen
+}
+
+// A span of 1, and then a received run of the greatest length, which mustn't be made room for.
+fn refuses_an_endless_run() -> Bool {
+  bytes: List<u8> = [0x01, 0x00, 0xa0, 0xff, 0xff, 0xff, 0xff, 0xff, 0xff, 0xff, 0x1f]
+  _ = arrivals.decode<Feedback>(bytes) catch arrivals.Refusal(refusal) {
+    return refusal.field is :runs
+  }
+
+  false
+}
+
+fn main() -> u8 {
+  // The span takes 21 bits, and each run 64.
+  checks = [
+    ("all lost", reads_back(List.filled(longest, none), 11)),
+    ("all received", reads_back(List.filled(longest, some(0)), 11)),
+    (
+      "every other one lost",
+      reads_back(
+        List.filled_by(longest, i => if i % 2 == 0 { some(0) } else { none }),
+        3 + 8 * longest,
+      ),
+    ),
+    ("an endless run", refuses_an_endless_run()),
+  ]
+
+  for (name, passed) in checks {
+    if not passed { Log.line("failed: {name}") }
+  }
+
+  if checks.all(check => check.1) { 0 } else { 1 }
+}
