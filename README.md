@@ -81,7 +81,7 @@ For any bounds, on reports in plain numbers:
 - `summarize`, `encode`, `decode` and `expand` always end, and no input makes one panic, short of running out of memory.
 - A refusal from `summarize`, `from_draft`, `encode`, `decode` or `expand` names a field and a rule that it really broke, and no earlier field broke one.
 
-The code that reads a record's bounds and copies its fields can only be proved for a given record. proved.stet does that for one: its bounds are read as declared, both round trips hold, and none of the five calls panics. To prove the round trip for yours, make it `pub data` and add this:
+The code that reads a record's bounds and copies its fields can only be proved for a given record. proved.stet does that for one: its bounds are read as declared, both round trips hold, and each of the five calls ends without a panic. To prove the round trip for yours, make it `pub data` and add this:
 
 ```stet
 pub proof fn reads_back(report: Feedback) {

@@ -43,6 +43,7 @@ pub trait ReportField = record.ReportField
 // stretch of packets that's too long for one run becomes several.
 pub fn summarize<Report: Owned + record of ReportField>(seen: Arrivals) -> Report fails Refusal {
   claim never panics
+  claim terminates
   claim succeeds == seen.fit(layout<Report>)
   claim if fails refused { seen.deserve_first(refused, layout<Report>) }
   claim if succeeds { is_valid(result) and seen.are_told_by(to_draft(result)) }
@@ -54,6 +55,7 @@ pub fn summarize<Report: Owned + record of ReportField>(seen: Arrivals) -> Repor
 // runs and deltas yourself, since putting a bad number straight into your record would panic.
 pub fn from_draft<Report: Owned + record of ReportField>(numbers: Draft) -> Report fails Refusal {
   claim never panics
+  claim terminates
   claim succeeds == numbers.is_valid(layout<Report>)
   claim if fails refused { numbers.deserves_first(refused, layout<Report>) }
   claim if succeeds { to_draft(result) == numbers }
@@ -66,6 +68,7 @@ pub fn from_draft<Report: Owned + record of ReportField>(numbers: Draft) -> Repo
 // doesn't have one delta for each packet that arrived.
 pub fn encode<Report: Owned + record of ReportField>(report: Report) -> List<u8> fails Refusal {
   claim never panics
+  claim terminates
   claim succeeds == is_valid(report)
   claim if fails refused { to_draft(report).deserves_first(refused, layout<Report>) }
   claim if succeeds { is_encoding(result, report) }
@@ -80,6 +83,7 @@ pub fn encode<Report: Owned + record of ReportField>(report: Report) -> List<u8>
 pub fn decode<Report: Owned + record of ReportField>(bytes: [u8]) -> Report
     fails Refusal | Malformed {
   claim never panics
+  claim terminates
   claim if succeeds { is_valid(result) and is_encoding(bytes, result) }
   claim every sent: Report {
     if is_valid(sent) and is_encoding(bytes, sent) { succeeds and identical(result, sent) }
@@ -96,6 +100,7 @@ pub fn decode<Report: Owned + record of ReportField>(bytes: [u8]) -> Report
 // that an Int can't hold.
 pub fn expand<Report: Owned + record of ReportField>(report: Report) -> Arrivals fails Refusal {
   claim never panics
+  claim terminates
   claim if fails refused {
     timeline.stops_expanding(refused, to_draft(report), layout<Report>)
   }

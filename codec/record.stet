@@ -99,6 +99,7 @@ pub fn to_draft<Report: record of ReportField>(report: Report) -> Draft {
 pub fn to_report<Report: record of ReportField>(draft: Draft) -> Report {
   proved require draft.is_within(layout<Report>)
   claim never panics
+  claim terminates
   claim to_draft(result) == draft
   claim every report: Report {
     if to_draft(report) == draft { identical(result, report) }

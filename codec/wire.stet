@@ -269,6 +269,7 @@ fn read_code(edit reader: Reader, width: Width) -> u64 {
 }
 
 fn read_number(edit reader: Reader, bounds: Bounds, field: Field) -> Int {
+  claim if succeeds { result >= bounds.low }  // See read_run.
   claim if succeeds {
     bounds.has(result) and (old reader).rest() == number_bits(result, bounds) + reader.rest()
   }
@@ -287,6 +288,9 @@ fn read_number(edit reader: Reader, bounds: Bounds, field: Field) -> Int {
 }
 
 fn read_run(edit reader: Reader, bounds: Bounds, index: Size) -> Run<Int> {
+  // This follows from the next claim. But `stet add` only uses short claims, and needs this one and
+  // read_number's to see that the loop in read_runs ends.
+  claim if succeeds { result.length >= bounds.low }
   claim if succeeds {
     bounds.has(result.length) and (old reader).rest() == run_bits(result, bounds) + reader.rest()
   }
@@ -332,6 +336,8 @@ fn read_runs(edit reader: Reader, span: Int, bounds: Bounds) -> List<Run<Int>> {
 
   var runs = List<Run<Int>>(), uncovered = span
   while uncovered > 0 {
+    decreases uncovered
+
     invariant are_within(runs, bounds) and uncovered == span - packets_in(runs)
     invariant if runs.last() is some(last) { uncovered + last.length > 0 }
     invariant (old reader).rest() == runs_bits(runs, bounds) + reader.rest()

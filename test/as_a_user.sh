@@ -1,0 +1,32 @@
+#!/bin/sh
+# Adds the package to a new project, and tries README.md's code there, as a user would.
+set -eu
+
+package=$(pwd)
+project=$(mktemp -d)
+trap 'rm -rf "$project"' EXIT
+cd "$project"
+
+# Says what went wrong, with all that the last command printed.
+give_up() {
+  echo "$1" >&2
+  cat said >&2
+  exit 1
+}
+
+stet new . tool empty > said 2>&1 || give_up "couldn't make a project"
+stet add "$package" media/arrivals > said 2>&1 || give_up "couldn't add the package"
+if grep -q "may not terminate" said; then give_up "users are warned of a loop"; fi
+
+# README.md's two blocks of Stet are the example, and the lemma that needs its types to be public.
+sed -n '/^```stet$/,/^```$/p' "$package/README.md" \
+  | sed -E '/^```/d; s/^(type|data) /pub &/' > src/main.stet
+
+stet run > said 2>&1 || give_up "the example didn't run"
+grep -qx "13 bytes, exact: true" said || give_up "the example's report didn't read back"
+grep -qxF "deltas[0] must be from -16 to 239, but is 800" said || give_up "the refusal is wrong"
+
+# A few bytes could make this declaration use up all memory.
+sed -i.before 's/  span: Span,/  span: u32,/' src/main.stet
+if stet check > said 2>&1; then give_up "a span of u32 was accepted"; fi
+grep -q "needs an upper bound of at most" said || give_up "the build stopped for another reason"
