@@ -16,6 +16,17 @@ pub proof fn report_reads_back(draft: Draft, layout: Layout) {
   claim wire.decode(wire.encode(draft, layout), layout) == draft
 }
 
+// A law says nothing about a call that doesn't return, such as one that outgrows a List. These do.
+pub proof fn the_codec_returns(draft: Draft, bytes: [u8], layout: Layout) {
+  claim wire.encode(draft, layout) returns _ or wire.encode(draft, layout) fails _
+  claim wire.decode(bytes, layout) returns _ or wire.decode(bytes, layout) fails _
+}
+
+pub proof fn the_timeline_returns(seen: Arrivals, draft: Draft, layout: Layout) {
+  claim timeline.summarize(seen, layout) returns _ or timeline.summarize(seen, layout) fails _
+  claim timeline.expand(draft, layout) returns _ or timeline.expand(draft, layout) fails _
+}
+
 // The sender learns just what the receiver saw.
 pub proof fn arrivals_read_back(seen: Arrivals, layout: Layout) {
   require seen.fit(layout)

@@ -22,6 +22,12 @@ pub data Draft {
   deltas: List<Int>,
 }
 
+// The highest upper bound that `span` may have. A few bytes can stand for a whole span, so this is
+// what limits the memory that a peer can make `decode` and `expand` use. It's more than a tenth of
+// a second of full-size packets at 100 Gbit/s. The limit is on the declaration, and not on each
+// call, so that every report within the declared bounds can still be decoded.
+pub const max_span = 1 << 20
+
 // The declared bounds of each field.
 pub data Layout {
   first_sequence: Bounds,
@@ -29,7 +35,7 @@ pub data Layout {
   span: Bounds,
   run_length: Bounds,
   delta: Bounds,
-} where span.low >= 0, run_length.low == 1
+} where span.low >= 0, span.high <= max_span, run_length.low == 1
 
 pub spec fn packets_in(runs: [Run<Int>]) -> Int { runs.sum(run => run.length) }
 
@@ -80,6 +86,7 @@ pub spec fn Draft.deserves_first(self, refusal: Refusal, layout: Layout) -> Bool
 // fields.
 pub fn Draft.check(self, layout: Layout) fails Refusal {
   claim succeeds == @is_valid(layout)
+  claim if succeeds { max(@runs.size, @deltas.size) <= @span }
   claim if fails refusal { @deserves_first(refusal, layout) }
 
   _ = in_range(@first_sequence, layout.first_sequence, :first_sequence)

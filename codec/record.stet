@@ -2,7 +2,7 @@
 
 import type_parts { Refused }
 import ./bounds { Bounds }
-import ./draft { Draft, Layout, Run }
+import ./draft { Draft, Layout, Run, max_span }
 import ./ranged { Limits, Ranged }
 
 // What a field of the record holds.
@@ -20,12 +20,6 @@ table Slot       | shape: Shape {
   runs           | :runs
   deltas         | :numbers
 }
-
-// The highest upper bound that `span` may have. A few bytes can stand for a whole span, so this is
-// what limits the memory that a peer can make `decode` and `expand` use. It's more than a tenth of
-// a second of full-size packets at 100 Gbit/s. The limit is on the declaration, and not on each
-// call, so that every report within the declared bounds can still be decoded.
-const max_span = 1 << 20
 
 // The layout is worked out when the program is built, and a bad declaration stops the build.
 pub const layout<Report: record of ReportField>: Layout = read_layout<Report>()

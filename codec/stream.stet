@@ -44,6 +44,10 @@ pub type Writer { output: low_bits.Writer }
 // The bits that have been written.
 pub spec fn Writer.bits(self) -> List<Int> { written_bits(@output) }
 
+// Whether this many more bits would leave the output far short of the most that a List can hold.
+// Without such a limit, a proof has to assume that writing returns.
+pub spec fn Writer.has_room(self, count: Int) -> Bool { @bits().size + count <= 1 << 40 }
+
 pub fn Writer.new() -> Writer {
   claim result.bits() == []
 
@@ -51,7 +55,7 @@ pub fn Writer.new() -> Writer {
 }
 
 pub fn Writer.put(edit self, code: u64, width: Width) {
-  proved require code < 1 << width
+  proved require code < 1 << width, @has_room(width)
   claim @bits() == (old self).bits() + code_bits(code, width)
 
   if width <= piece_width {
@@ -65,7 +69,7 @@ pub fn Writer.put(edit self, code: u64, width: Width) {
 
 fn Writer.put_piece(edit self, code: Int, width: Int) {
   require 0 <= width <= piece_width
-  proved require 0 <= code < 1 << width
+  proved require 0 <= code < 1 << width, @has_room(width)
   claim @bits() == (old self).bits() + code_bits(code, width)
 
   spec before = @output
@@ -75,6 +79,7 @@ fn Writer.put_piece(edit self, code: Int, width: Int) {
 }
 
 pub fn Writer.finish(take self) -> List<u8> {
+  proved require @has_room(0)
   claim holds(result, @bits())
 
   var output = take @output

@@ -157,7 +157,7 @@ pub fn encode(draft: Draft, layout: Layout) -> List<u8> fails Refusal {
 }
 
 fn put_number(edit writer: Writer, value: Int, bounds: Bounds) {
-  proved require bounds.has(value)
+  proved require bounds.has(value), writer.has_room(64)
   claim writer.bits() == (old writer).bits() + number_bits(value, bounds)
 
   writer.put(bounds.to_code(value), bounds.width())
@@ -165,12 +165,14 @@ fn put_number(edit writer: Writer, value: Int, bounds: Bounds) {
 
 fn put_runs(edit writer: Writer, runs: [Run<Int>], bounds: Bounds) {
   proved require every run in runs { bounds.has(run.length) }
+  proved require writer.has_room(65 * runs.size)
   claim writer.bits() == (old writer).bits() + runs_bits(runs, bounds)
   claim runs_bits(runs, bounds).size == runs.size * (1 + bounds.width())
 
   for i, run in runs {
     invariant writer.bits() == (old writer).bits() + runs_bits(runs[..i], bounds)
     invariant runs_bits(runs[..i], bounds).size == i * (1 + bounds.width())
+    invariant writer.has_room(65 * (runs.size - i))  // This shows that `encode` returns.
 
     writer.put(u64(run.is_received), 1)
     put_number(edit writer, run.length, bounds)
@@ -179,10 +181,15 @@ fn put_runs(edit writer: Writer, runs: [Run<Int>], bounds: Bounds) {
 
 fn put_deltas(edit writer: Writer, deltas: [Int], bounds: Bounds) {
   proved require every delta in deltas { bounds.has(delta) }
+  proved require writer.has_room(64 * deltas.size)
   claim writer.bits() == (old writer).bits() + deltas_bits(deltas, bounds)
   claim deltas_bits(deltas, bounds).size == deltas.size * bounds.width()
 
-  for delta in deltas { put_number(edit writer, delta, bounds) }
+  for i, delta in deltas {
+    invariant writer.has_room(64 * (deltas.size - i))  // This shows that `encode` returns.
+
+    put_number(edit writer, delta, bounds)
+  }
 }
 
 // ## Decoding

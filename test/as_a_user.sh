@@ -26,6 +26,10 @@ stet run > said 2>&1 || give_up "the example didn't run"
 grep -qx "13 bytes, exact: true" said || give_up "the example's report didn't read back"
 grep -qxF "deltas[0] must be from -16 to 239, but is 800" said || give_up "the refusal is wrong"
 
+stet prove -v > said 2>&1 || give_up "the lemma wasn't proved"
+grep -q "^Proved  *1 claim" said || give_up "the lemma wasn't found"
+if grep -q "the code that it calls return" said; then give_up "the lemma assumes too much"; fi
+
 # A few bytes could make this declaration use up all memory.
 sed -i.before 's/  span: Span,/  span: u32,/' src/main.stet
 if stet check > said 2>&1; then give_up "a span of u32 was accepted"; fi

@@ -3,7 +3,7 @@
 // right thing.
 
 import ../codec/bounds { Bounds }
-import ../codec/draft { Layout }
+import ../codec/draft { Layout, max_span }
 import ../codec/timeline { Arrivals }
 import ../codec/wire
 
@@ -76,7 +76,10 @@ test "any arrivals have the plain version's bytes, and read back" (
   layout = Layout {
     first_sequence: Bounds { low, high },
     start_tick: around(start_tick, start_tick, slack[0]),
-    span: Bounds { low: max(ticks.size - slack[1].0, 0), high: ticks.size + slack[1].1 },
+    span: Bounds {
+      low: max(ticks.size - slack[1].0, 0),
+      high: min(ticks.size + slack[1].1, max_span),
+    },
     run_length: Bounds { low: 1, high: 1 + Int(longest_run) },
     delta: around(gaps.min() else 0, gaps.max() else 0, slack[2]),
   }
