@@ -116,6 +116,7 @@ pub fn count_arrivals(runs: [Run<Int>], span: Int) -> Int fails Refusal {
   // Counting down from the span can't overflow, as adding up the lengths could.
   var uncovered = span, count = 0
   for run in runs {
+    // Both stay between 0 and the span.
     invariant 0 <= uncovered and 0 <= count <= span - uncovered
 
     if run.length > uncovered { fail mismatch }

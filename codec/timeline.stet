@@ -103,9 +103,7 @@ fn to_deltas(start: Int, ticks: [Int?], bounds: Bounds) -> List<Int> {
   var deltas = List<Int>(), previous = start
   for i, arrival in ticks {
     invariant deltas == gaps(start, ticks[..i]) and previous == last_tick(start, ticks[..i])
-    invariant every delta in deltas { bounds.has(delta) }
 
-    proof next_gap(start, ticks, i)
     tick = arrival else continue
     deltas.push(in_range(i128(tick) - previous, bounds, :delta(deltas.size)))
     previous = tick

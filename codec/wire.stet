@@ -346,7 +346,6 @@ fn read_runs(edit reader: Reader, span: Int, bounds: Bounds) -> List<Run<Int>> {
     decreases uncovered
 
     invariant are_within(runs, bounds) and uncovered == span - packets_in(runs)
-    invariant if runs.last() is some(last) { uncovered + last.length > 0 }
     invariant (old reader).rest() == runs_bits(runs, bounds) + reader.rest()
     invariant every sent: List<Run<Int>> {
       if are_within(sent, bounds)

@@ -12,16 +12,6 @@ proof fn one_gap_per_arrival(start: Int, ticks: [Int?]) {
 }
 
 // A packet that arrived has the first gap after those of the packets before it.
-proof fn next_gap(start: Int, ticks: [Int?], at: Int) {
-  require 0 <= at < ticks.size
-  claim if ticks[at] is some(tick) {
-    index = gaps(start, ticks[..at]).size
-    index < gaps(start, ticks).size
-      and gaps(start, ticks)[index] == tick - last_tick(start, ticks[..at])
-  }
-}
-
-// The same, for a proof that has no one list of ticks at hand.
 proof fn next_gap_of_any(start: Int, at: Int) {
   claim every ticks: List<Int?> {
     if 0 <= at < ticks.size and ticks[at] is some(tick) {
