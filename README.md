@@ -72,16 +72,16 @@ A few bytes from a peer can make `decode` and `expand` use memory for as many pa
 A number is sent as its distance above its lower bound, lowest bit first, starting from the lowest bit of each byte. A field with one possible value takes no bits. There are no counts, no version and no checksum. So both ends need the same bounds, and a flipped bit can give another valid report.
 
 ## What's proved
-For any bounds, on reports in plain numbers:
+For any bounds that may be declared, on reports in plain numbers:
 - Decoding an encoded report gives back exactly that report. Every report that's within the bounds, whose runs add up to its span and that has one delta for each arrival, is encoded. Any other is refused, and so gives no bytes.
 - Arrivals that fit the bounds come back exactly after `summarize`, `encode`, `decode` and `expand`. A stretch is only split where a run is full.
 - A field's width is enough for its range, and one bit fewer wouldn't be. An encoding is those widths and a bit for each run, rounded up to a byte.
 - `decode` accepts only the encodings of valid reports, so their runs add up too.
-- What `decode` returns has no more runs or deltas than its span, and what `expand` returns has one tick for each packet of it.
+- What `decode` returns has no more runs or deltas than its span, and what `expand` returns has just that many packets.
 - `summarize`, `encode`, `decode` and `expand` always end, and no input makes one panic, short of running out of memory.
-- A refusal from `summarize`, `from_draft`, `encode`, `decode` or `expand` names a field and a rule that it really broke, and no earlier field broke one.
+- A refusal from `summarize`, `from_draft`, `encode`, `decode` or `expand` names a field and a rule that it really broke, and no earlier field broke one. `expand` looks last for a tick that an Int can't hold, and names the first delta that leads to one.
 
-The code that reads a record's bounds and copies its fields can only be proved for a given record. proved.stet does that for one: its bounds are read as declared, both round trips hold, and each of the five calls ends without a panic. To prove the round trip for yours, make it `pub data` and add this:
+The code that reads a record's bounds and copies its fields can only be proved for a given record. proved.stet does that for one: its bounds are read as declared, each field is copied to the right place, both round trips hold, and each of the five calls ends without a panic. To prove the round trip for yours, make it `pub data` and add this:
 
 ```stet
 pub proof fn reads_back(report: Feedback) {
@@ -91,7 +91,8 @@ pub proof fn reads_back(report: Feedback) {
 ```
 
 ## What's only tested
-- Reading the bounds of other records, and refusing bad declarations.
+- Reading the bounds of other records, and refusing bad declarations. Combining a field's conditions is proved to lose none of them, but finding them all is only tested.
+- That the largest reports fit in memory. test/largest.stet runs them, and the 60 MB was measured by hand.
 - When `decode` fails with `Malformed`, and with which. It's compared with a plain reader, on good bytes and bad.
 - The wording of each message.
 - That the format in the proofs is the one above. It's compared with bits worked by hand, and with a plain encoder on generated bounds and arrivals.
