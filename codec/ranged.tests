@@ -52,6 +52,18 @@ test "a small integer type is its own range" {
   expect range_of<u32>() == (0, (1 << 32) - 1) and range_of<i32>() == (-(1 << 31), (1 << 31) - 1)
 }
 
+type Nanos = Int where 0 <= it < 1 << 63
+type UnsignedNanos = u64 where it < 1 << 63
+type Debt = Int where -(1 << 63) - 1 < it <= 0
+
+fn bounds_of<T: Ranged>() -> Bounds { T.limits().bounds("n") }
+
+test "a range may stop just short of a number that an Int can't hold" {
+  expect bounds_of<Nanos>() == Bounds { low: 0, high: Int.max_value() }
+  expect bounds_of<UnsignedNanos>() == Bounds { low: 0, high: Int.max_value() }
+  expect bounds_of<Debt>() == Bounds { low: Int.min_value(), high: 0 }
+}
+
 type Positive = Int where it > 0
 type Even = u8 where it % 2 == 0
 type SmallEven = Even where it <= 10
