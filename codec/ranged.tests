@@ -1,3 +1,5 @@
+import type_parts { Range }
+
 // Returns the bounds that are read from a type, once it has checked that they're the type's own.
 fn range_of<T: Ranged>() -> (Int, Int) {
   Bounds { low, high } = T.limits().bounds("n")
@@ -62,6 +64,39 @@ test "a range may stop just short of a number that an Int can't hold" {
   expect bounds_of<Nanos>() == Bounds { low: 0, high: Int.max_value() }
   expect bounds_of<UnsignedNanos>() == Bounds { low: 0, high: Int.max_value() }
   expect bounds_of<Debt>() == Bounds { low: Int.min_value(), high: 0 }
+}
+
+// Returns what type_parts gives for an end that's written as its last value, or as the number just
+// outside. It only closes one that an Int can hold.
+fn end_at(last: i128, written: Str) -> End {
+  number = i128.parse(written)
+  if Int.of(number) is not none and Int.of(last) is some(whole) {
+    return End { words: written, whole, is_open: false }
+  }
+
+  End { words: written, whole: Int.of(number), is_open: number != last }
+}
+
+fn near_a_limit() -> i128 {
+  each(i128(Int.min_value()), 0, i128(Int.max_value()), i128(u64.max_value())) + each(-2..=2)
+}
+
+test "a range is read exactly if an Int holds its values, however its ends are written" {
+  low = near_a_limit()
+  high = near_a_limit()
+  if low > high { return }
+
+  from = "{each(low, low - 1)}"
+  to = "{each(high, high + 1)}"
+  range = Range { part: "", unit: :number, low: end_at(low, from), high: end_at(high, to) }
+
+  var limits = Limits {}
+  limits.narrow(Rule { message: none, source: "the range", range })
+  if Int.min_value() <= low and high <= Int.max_value() {
+    expect limits.bounds("n") == Bounds { low: Int(low), high: Int(high) }
+  } else {
+    expect limits.bounds("n") fails Refused { .. }
+  }
 }
 
 type Positive = Int where it > 0
