@@ -8,10 +8,12 @@ fn range_of<T: Ranged>() -> (Int, Int) {
   (low, high)
 }
 
-fn complaint_about<T: Ranged>() -> Text {
-  _ = T.limits().bounds("n") catch refused { return refused.message }
+fn complaint(limits: Limits) -> Text {
+  _ = limits.bounds("n") catch refused { return refused.message }
   "accepted"
 }
+
+fn complaint_about<T: Ranged>() -> Text { complaint(T.limits()) }
 
 const window = 50
 
@@ -95,14 +97,13 @@ test "a range is read exactly if an Int holds its values, however its ends are w
   if Int.min_value() <= low and high <= Int.max_value() {
     expect limits.bounds("n") == Bounds { low: Int(low), high: Int(high) }
   } else {
-    expect limits.bounds("n") fails Refused { .. }
+    expect complaint(limits) == "`n` is from {low} to {high}, but its bounds have to fit an Int."
   }
 }
 
 type Positive = Int where it > 0
 type Even = u8 where it % 2 == 0
 type SmallEven = Even where it <= 10
-type Huge = u64 where it <= 18_000_000_000_000_000_000
 type Empty = Closed where it > 200
 
 test "a type that has no exact range is refused" {
@@ -113,5 +114,14 @@ test "a type that has no exact range is refused" {
   expect complaint_about<Even>()
     == "`n` has the rule `it % 2 == 0`. Write only ranges, as in `1 <= it <= 9`."
   expect complaint_about<SmallEven>() == complaint_about<Even>()
-  expect complaint_about<Huge>().starts_with("`n` has the rule `it <= 18_000_")
+}
+
+type Huge = u64 where it <= 18_000_000_000_000_000_000
+type Whole = u64 where it < 1 << 64
+
+test "a range that goes past an Int is refused for that reason" {
+  expect complaint_about<Huge>()
+    == "`n` is from 0 to 18000000000000000000, but its bounds have to fit an Int."
+  expect complaint_about<Whole>()
+    == "`n` is from 0 to 18446744073709551615, but its bounds have to fit an Int."
 }
