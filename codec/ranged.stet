@@ -13,10 +13,11 @@ pub trait Ranged: Plain reads, builds {
   from_int(number: Int) -> Self?
 }
 
-// What the declarations that have been read so far say about a number.
+// What the declarations that have been read so far say about a number. A limit may be past an
+// Int, since a later one can tighten it.
 pub data Limits {
-  low: Int? = none,
-  high: Int? = none,
+  low: i128? = none,
+  high: i128? = none,
   // A condition that isn't a range, as it was written.
   unreadable: Text? = none,
 }
@@ -26,7 +27,14 @@ spec fn Limits.allow(self, number: Int) -> Bool {
 }
 
 spec fn meets(number: Int, rule: Rule) -> Bool {
-  (rule.range?.low?.whole else number) <= number <= (rule.range?.high?.whole else number)
+  is_inside(number, rule.range?.low, 1) and is_inside(number, rule.range?.high, -1)
+}
+
+// `inward` is 1 at a low end, and -1 at a high one.
+spec fn is_inside(number: Int, limit: End?, inward: Int) -> Bool {
+  end = limit else return true
+  written: i128 = end.whole else (i128.parse(end.words) catch _ { return false })
+  if number == written { not end.is_open } else { (number > written) == (inward > 0) }
 }
 
 // Adds a condition of a `where`. Of two limits on one side, the tighter one counts.
@@ -38,27 +46,41 @@ pub fn Limits.narrow(edit self, rule: Rule) {
     }
   }
 
-  if rule.range is some(range)
-      and range.unit is :number
-      and is_whole(range.low)
-      and is_whole(range.high) {
-    if range.low?.whole is some(low) { @low = max(low, @low else low) }
-    if range.high?.whole is some(high) { @high = min(high, @high else high) }
-  } else {
+  Limits { low, high, .. } = limits_in(rule) else {
     @unreadable = rule.source
+    return
   }
+
+  if low is some(limit) { @low = max(limit, @low else limit) }
+  if high is some(limit) { @high = min(limit, @high else limit) }
 }
 
-// type_parts gives `it < 10` as a closed end of 9, so an integer's ends are never open.
-fn is_whole(end: End?) -> Bool {
-  limit = end else return true
-  limit.whole is not none and not limit.is_open
+// Returns none unless the condition is a range of integers.
+fn limits_in(rule: Rule) -> Limits? {
+  range = try rule.range
+  if range.unit is not :number { return none }
+
+  var found = Limits {}
+  if range.low is some(end) { found.low = try last_inside(end, 1) }
+  if range.high is some(end) { found.high = try last_inside(end, -1) }
+  found
+}
+
+// Returns the last integer that an end allows. type_parts gives `it < 10` as a closed end of 9, but
+// leaves `it < 1 << 63` open and in words, since an Int can't hold that number.
+fn last_inside(end: End, inward: Int) -> i128? {
+  written: i128 = end.whole else (i128.parse(end.words) catch _ { return none })
+  if end.is_open { written.checked_add(inward) } else { written }
 }
 
 // Refuses limits that don't give a field one exact width. To ignore a condition would spend bits on
 // values that can't occur, and let the decoder meet numbers that the field can't hold.
 pub fn Limits.bounds(self, field: Str) -> Bounds fails Refused {
-  claim succeeds == (@unreadable is none and @low is some(a) and @high is some(b) and a <= b)
+  claim succeeds
+    == (@unreadable is none
+      and @low is some(a)
+      and @high is some(b)
+      and Int.min_value() <= a <= b <= Int.max_value())
   claim if succeeds {
     every number: Int { result.has(number) == @allow(number) }
   }
@@ -75,7 +97,13 @@ pub fn Limits.bounds(self, field: Str) -> Bounds fails Refused {
     fail Refused { message: "`{field}` has no values from {low} to {high}." }
   }
 
-  Bounds { low, high }
+  if low < Int.min_value() or high > Int.max_value() {
+    fail Refused {
+      message: "`{field}` is from {low} to {high}, but its bounds have to fit an Int.",
+    }
+  }
+
+  Bounds { low: Int(low), high: Int(high) }
 }
 
 // A refined or distinct type has the limits of the type beneath it, and then its own.
