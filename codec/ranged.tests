@@ -125,3 +125,9 @@ test "a range that goes past an Int is refused for that reason" {
   expect complaint_about<Whole>()
     == "`n` is from 0 to 18446744073709551615, but its bounds have to fit an Int."
 }
+
+type Largest = Int where 0 <= it <= Int.max_value()
+
+test "a bound that calls a function is told not to" {
+  expect complaint_about<Largest>().contains("without calling a function")
+}

@@ -97,3 +97,9 @@ test "a record with other fields, or other rules, is refused" {
   expect complaint_about<Gapped>()
     == "A report's `where` can only bound its numbers, unlike `span != 7`."
 }
+
+data Joined { first_sequence: u8, span: u8 } where first_sequence <= 7 and span <= 10
+
+test "two fields' ranges that are joined by `and` are told to use a comma" {
+  expect complaint_about<Joined>().contains("commas")
+}
