@@ -103,3 +103,44 @@ data Joined { first_sequence: u8, span: u8 } where first_sequence <= 7 and span 
 test "two fields' ranges that are joined by `and` are told to use a comma" {
   expect complaint_about<Joined>().contains("commas")
 }
+
+data Ticked<Start> {
+  first_sequence: u8,
+  start_tick: Start,
+  span: u8,
+  runs: GoodRuns,
+  deltas: List<u8>,
+}
+
+const computed = Int(2).pow(10)
+
+type Called = Int where 0 <= it <= u16.max_value()
+type Computed = Int where 0 <= it < computed
+type Matched = Int where it is 0..=9
+type Converted = u8 where Int(it) <= 9
+type Doubled = u64 where it <= 9 and it < 1 << 63
+
+data CallingRecord { span: Int } where 0 <= span <= u16.max_value()
+data ComputedRecord { span: Int } where 0 <= span < computed
+data MatchedRecord { span: Int } where span is 0..=9
+
+// type_parts only gives a range for some ways of writing one, and doesn't say why it gave none. So
+// whatever the rule, and wherever it is, the refusal has to say how to write one that can be read.
+test "a range that can't be read is quoted, with how to write it" {
+  (rule, complaint) = each(
+    ("0 <= it <= u16.max_value()", complaint_about<Ticked<Called>>()),
+    ("0 <= it < computed", complaint_about<Ticked<Computed>>()),
+    ("it is 0..=9", complaint_about<Ticked<Matched>>()),
+    ("Int(it) <= 9", complaint_about<Ticked<Converted>>()),
+    ("it <= 9 and it < 1 << 63", complaint_about<Ticked<Doubled>>()),
+    ("0 <= span <= u16.max_value()", complaint_about<CallingRecord>()),
+    ("0 <= span < computed", complaint_about<ComputedRecord>()),
+    ("span is 0..=9", complaint_about<MatchedRecord>()),
+    ("first_sequence <= 7 and span <= 10", complaint_about<Joined>()),
+  )
+
+  expect complaint.contains("`{rule}`, which can't be read as a range")
+  for advice in ["`<` or `<=`", "commas", "without calling a function"] {
+    expect complaint.contains(advice)
+  }
+}
