@@ -18,7 +18,7 @@ pub trait Ranged: Plain reads, builds {
 pub data Limits {
   low: i128? = none,
   high: i128? = none,
-  // A condition that isn't a range, as it was written.
+  // A condition that can't be read as a range, as it was written.
   unreadable: Text? = none,
 }
 
@@ -85,11 +85,7 @@ pub fn Limits.bounds(self, field: Str) -> Bounds fails Refused {
     every number: Int { result.has(number) == @allow(number) }
   }
 
-  if @unreadable is some(source) {
-    fail Refused {
-      message: "`{field}` has the rule `{source}`. Write only ranges, as in `1 <= it <= 9`.",
-    }
-  }
+  if @unreadable is some(source) { fail unreadable_rule("`{field}`", source) }
 
   low = @low else fail Refused { message: "`{field}` needs a lower bound." }
   high = @high else fail Refused { message: "`{field}` needs an upper bound." }
@@ -104,6 +100,16 @@ pub fn Limits.bounds(self, field: Str) -> Bounds fails Refused {
   }
 
   Bounds { low: Int(low), high: Int(high) }
+}
+
+// type_parts doesn't say why a condition has no range, and it may be one that's written another
+// way. So this says what can be read, and doesn't guess at what's wrong.
+pub fn unreadable_rule(owner: Str, source: Str) -> Refused {
+  Refused {
+    message: "{owner} has the rule `{source}`, which can't be read as a range. "
+      + "Compare one number with its bounds by `<` or `<=`, "
+      + "work those out without calling a function, and put commas between ranges.",
+  }
 }
 
 // A refined or distinct type has the limits of the type beneath it, and then its own.

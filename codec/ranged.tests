@@ -112,7 +112,9 @@ test "a type that has no exact range is refused" {
   expect complaint_about<u64>() == "`n` needs an upper bound."
   expect complaint_about<Empty>() == "`n` has no values from 201 to 100."
   expect complaint_about<Even>()
-    == "`n` has the rule `it % 2 == 0`. Write only ranges, as in `1 <= it <= 9`."
+    == "`n` has the rule `it % 2 == 0`, which can't be read as a range. "
+      + "Compare one number with its bounds by `<` or `<=`, "
+      + "work those out without calling a function, and put commas between ranges."
   expect complaint_about<SmallEven>() == complaint_about<Even>()
 }
 

@@ -3,7 +3,7 @@
 import type_parts { Refused }
 import ./bounds { Bounds }
 import ./draft { Draft, Layout, Run, max_span }
-import ./ranged { Limits, Ranged }
+import ./ranged { Limits, Ranged, unreadable_rule }
 
 // What a field of the record holds.
 pub table Shape | description: Str {
@@ -32,7 +32,8 @@ fn read_layout<Report: record of ReportField>() -> Layout fails Refused {
   }
 
   for rule in Report.facts.rules {
-    if not (rule.range is some(range) and Slot.from_name(range.part)?.shape == :number) {
+    range = rule.range else fail unreadable_rule("A report", rule.source)
+    if Slot.from_name(range.part)?.shape != :number {
       fail Refused {
         message: "A report's `where` can only bound its numbers, unlike `{rule.source}`.",
       }

@@ -91,11 +91,10 @@ test "a record with other fields, or other rules, is refused" {
   expect complaint_about<Unfinished>() == "A report needs a field named `span`."
   expect complaint_about<Misspelled>() == "A report has no field named `start_time`."
   expect complaint_about<Entangled>()
-    == "A report's `where` can only bound its numbers, unlike `span <= first_sequence`."
+    == unreadable_rule("A report", "span <= first_sequence").message
   expect complaint_about<Counted>()
     == "A report's `where` can only bound its numbers, unlike `deltas.size <= 9`."
-  expect complaint_about<Gapped>()
-    == "A report's `where` can only bound its numbers, unlike `span != 7`."
+  expect complaint_about<Gapped>() == unreadable_rule("A report", "span != 7").message
 }
 
 data Joined { first_sequence: u8, span: u8 } where first_sequence <= 7 and span <= 10
