@@ -61,7 +61,7 @@ The record has these five fields, in any order. Each number is an integer type w
 
 If a gap is too long for a delta, end the report before that packet, and begin another with a new `start_tick`.
 
-A few bytes from a peer can make `decode` and `expand` use memory for as many packets as `span` allows, so keep its upper bound near what you need. One above 1,048,576 stops the build, and so a `u32` needs a bound of its own. At that limit, the largest reports were measured to take about 60 MB.
+A few bytes from a peer can make `decode` and `expand` use memory for as many packets as `span` allows, so keep its upper bound near what you need. One above 1,048,576 stops the build, and so a `u32` needs a bound of its own. At that limit, the largest reports were measured to take about 75 MB.
 
 ## The format
     first_sequence, start_tick, span
@@ -92,7 +92,7 @@ pub proof fn reads_back(report: Feedback) {
 
 ## What's only tested
 - Reading the bounds of other records, and refusing bad declarations. Combining a field's conditions is proved to lose none of them, but finding them all is only tested.
-- That the largest reports fit in memory. test/largest.stet runs them, and the 60 MB was measured by hand.
+- That the largest reports fit in memory. test/largest.stet runs them, and the 75 MB was measured by hand.
 - When `decode` fails with `Malformed`, and with which. It's compared with a plain reader, on good bytes and bad.
 - The wording of each message.
 - That the format in the proofs is the one above. It's compared with bits worked by hand, and with a plain encoder on generated bounds and arrivals.

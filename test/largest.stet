@@ -1,7 +1,7 @@
 // Decodes and expands the reports that take the most memory, under the widest span that may be
 // declared. A peer can send either of the first two in a few bytes.
 
-import arrivals { Arrivals, Run }
+import arrivals { Arrivals, Draft, Run }
 
 const longest = 1_048_576
 
@@ -22,6 +22,16 @@ fn reads_back(take ticks: List<Int?>, size: Int) -> Bool {
   seen = Arrivals { first_sequence: 0, start_tick: 0, ticks }
   bytes = arrivals.encode(arrivals.summarize<Feedback>(seen))
   bytes.size == size and arrivals.expand(arrivals.decode<Feedback>(bytes)) == seen
+}
+
+// `summarize` would join these runs, but a peer needn't. It's the most runs and deltas at once.
+fn expands_a_run_for_each_packet() -> Bool {
+  runs = List.filled(longest, Run { is_received: true, length: 1 })
+  deltas = List.filled(longest, 0)
+  draft = Draft { first_sequence: 0, start_tick: 0, span: longest, runs, deltas }
+  bytes = arrivals.encode(arrivals.from_draft<Feedback>(draft))
+  told = arrivals.expand(arrivals.decode<Feedback>(bytes))
+  bytes.size == 3 + 8 * longest and told.ticks == List.filled(longest, some(0))
 }
 
 // A span of 1, and then a received run of the greatest length, which mustn't be made room for.
@@ -46,6 +56,7 @@ fn main() -> u8 {
         3 + 8 * longest,
       ),
     ),
+    ("a run for each packet", expands_a_run_for_each_packet()),
     ("an endless run", refuses_an_endless_run()),
   ]
 
