@@ -49,7 +49,9 @@ demo/main.stet is a longer program.
 The first five fail with a `Refusal { field, rule }` if the report breaks a rule. Use `summarize` or `from_draft` for numbers that may be out of range, since Stet panics if you put one straight into a bounded field.
 
 ## Declaring a report
-The record has these five fields, in any order. Each number is an integer type with both bounds, from its `where`, the record's `where` or a small type such as `u16`. A missing bound, or a condition that isn't a range, stops the build.
+The record has these five fields, in any order. Each number is an integer type with both bounds, from its `where`, the record's `where` or a small type such as `u16`. A missing bound, a condition that isn't a range, or a range with values that an Int can't hold stops the build.
+
+Write each range with `<` or `<=`, and put commas between ranges. A bound can use numbers, constants and arithmetic, but can't call a function. So write `it < 1 << 63`, and not `it <= Int.max_value()`.
 
 | Field | What it holds |
 |-|-|
@@ -69,10 +71,10 @@ A few bytes from a peer can make `decode` and `expand` use memory for as many pa
     each delta
     zeros, to the end of the byte
 
-A number is sent as its distance above its lower bound, lowest bit first, starting from the lowest bit of each byte. A field with one possible value takes no bits. There are no counts, no version and no checksum. So both ends need the same bounds, and a flipped bit can give another valid report.
+A number is sent as its distance above its lower bound, lowest bit first, starting from the lowest bit of each byte. A field with one possible value takes no bits. There are no counts, no version and no checksum. So both ends need the same bounds. If they differ, or a bit is flipped, `decode` may return a wrong report with no error.
 
 ## What's proved
-For any bounds that may be declared, on reports in plain numbers:
+The package reads your record's bounds, copies its numbers out, and gives them to a codec. The codec is proved to do the following, for any bounds that you may declare:
 - Decoding an encoded report gives back exactly that report. Every report that's within the bounds, whose runs add up to its span and that has one delta for each arrival, is encoded. Any other is refused, and so gives no bytes.
 - Arrivals that fit the bounds come back exactly after `summarize`, `encode`, `decode` and `expand`. A stretch is only split where a run is full.
 - A field's width is enough for its range, and one bit fewer wouldn't be. An encoding is those widths and a bit for each run, rounded up to a byte.
@@ -81,7 +83,9 @@ For any bounds that may be declared, on reports in plain numbers:
 - `summarize`, `encode`, `decode` and `expand` always end, and no input makes one panic, short of running out of memory.
 - A refusal from `summarize`, `from_draft`, `encode`, `decode` or `expand` names a field and a rule that it really broke, and no earlier field broke one. `expand` looks last for a tick that an Int can't hold, and names the first delta that leads to one.
 
-The code that reads a record's bounds and copies its fields can only be proved for a given record. proved.stet does that for one: its bounds are read as declared, each field is copied to the right place, both round trips hold, and each of the five calls ends without a panic. To prove the round trip for yours, make it `pub data` and add this:
+Reading the bounds and copying the numbers are proved for just one record, which is in proved.stet. Its bounds are read as declared, each field is copied to the right place, its reports and arrivals come back exactly, and each of the five calls ends without a panic.
+
+To prove that your own record's reports come back exactly, make it `pub data` and add the lemma below. It covers the reports that are within the bounds that were read, and doesn't prove that those are the ones you declared. You can check them with `layout_of`.
 
 ```stet
 pub proof fn reads_back(report: Feedback) {
@@ -91,7 +95,8 @@ pub proof fn reads_back(report: Feedback) {
 ```
 
 ## What's only tested
-- Reading the bounds of other records, and refusing bad declarations. Combining a field's conditions is proved to lose none of them, but finding them all is only tested.
+- Reading the bounds of other records, and copying their numbers. Combining a field's conditions is proved to lose none of them, but finding them all is only tested.
+- Which declarations stop the build.
 - That the largest reports fit in memory. test/largest.stet runs them, and the 75 MB was measured by hand.
 - When `decode` fails with `Malformed`, and with which. It's compared with a plain reader, on good bytes and bad.
 - The wording of each message.
