@@ -4,6 +4,8 @@
 - The spec sets no limit on a bound, but a few bytes can stand for a whole span, and with a huge one they used up all memory. So `span`'s upper bound is now at most 1,048,576, and a wider one, such as a plain `u32`, stops the build. A limit on each call would allow any bound, but would refuse some reports that are within it, against rule 1. Is that the right limit?
 - The spec names three bounded fields: sequence span, run length and delta ticks. Those alone don't say which packets a report is about, or what its first delta is measured from. So a report also has `first_sequence` and `start_tick`, and a record has exactly these five fields. Should a developer be able to add others, such as a stream's id?
 - A value of a bounded type can't be out of range, so the declared record can never hold an out-of-range report. Such a report is refused where it can exist: as plain numbers, as arrival times, or as bytes.
+- The spec allows no spare bits, so nothing detects a flipped bit or a peer with other bounds, and either can give wrong arrivals with no error. Does the transport catch those, or should a report have a checksum?
+- The spec allows any declared range, but a run's length has to start at 1, and every value has to fit an Int. That rules out a 64-bit NTP time as `start_tick`. Is either needed?
 
 ## Rules that must always hold
 1. I get back exactly the report that I encoded, for every report within my bounds.
@@ -20,4 +22,4 @@
 - A report of no packets is allowed if `span`'s lower bound is 0.
 - Only `start_tick` and the deltas are bounded, so an arrival's tick may be past `start_tick`'s range. `expand` refuses deltas that lead to a tick that an Int can't hold, though `encode` and `decode` carry them.
 - `decode` refuses spare bytes after a report, and padding that isn't zero, so a report has just one encoding.
-- A bound has to fit an Int, so a `u64` field needs an upper bound of its own.
+- A field's values have to fit an Int, so a `u64` field needs an upper bound of its own, which is at most `it < 1 << 63`. A looser condition is harmless beside a tighter one.

@@ -5,12 +5,13 @@
 - In a new project, about 100 declarations: each way to write a range, bounds at an Int's ends, layered, distinct and private types, and a record's `where`. No bound was misread.
 - 200 reports under 40 drawn declarations, with widths from 0 to 64 bits, in an optimized build. Their bytes matched an encoder written from README.md, and all read back.
 - README.md's lemma and a user's release for 12 records, and a release under each `must` line about proofs, panics and ending.
-- The largest reports. A million packets took at most 0.1 s and 71 MB, and time grew in step with size.
+- The largest reports. A million packets took about 0.1 s and at most 75 MB, and time grew in step with size.
 - Every cut and every flipped bit of README.md's report, and a minute of `stet test --for`.
 
 No wrong answer, and no panic in the package, was found.
 
 ### Bugs
+Both are now fixed.
 1. **A field of 63 bits can't be declared in README.md's style.** `start_tick` as `Int where 0 <= it < 1 << 63`, or `u64 where it < 1 << 63`, should take 63 bits, since it's a range and an Int holds all of its values. The build stopped with "Write only ranges".
 2. **A declaration is refused for a reason that isn't true,** so the developer can't tell what to change. `u64 where it < 1 << 64` and `Int where 0 <= it <= Int.max_value()` are ranges, but got "Write only ranges". A record's `where span <= 10 and start_tick <= 7` only bounds its numbers, but got "can only bound its numbers". Each should be told what's really in the way.
 
@@ -20,4 +21,4 @@ Each of these is deliberate, and was seen by trying it.
 - **Some ranges can't be declared:** a span above 1,048,576, a run's length that doesn't start at 1, and anything past an Int, such as a 64-bit NTP time. The spec sets no such limits. All stop the build.
 - **A bound can't call a function,** even `Int.max_value()`, since `type_parts` gives no range for it.
 - **An out-of-range number that's put straight into the record panics,** as in `report.span = 1_300`. Only `summarize`, `from_draft` and `decode` refuse it by field and rule.
-- **A report that `encode` and `decode` accept can still be refused by `expand`,** if its deltas add up past an Int. That takes bounds close to an Int's own.
+- **A report that `encode` and `decode` accept can still be refused by `expand`,** if its deltas add up past an Int. That takes very wide bounds, or a `start_tick` near an Int's limit.
