@@ -1,11 +1,7 @@
 # Notes
 
 ## Open questions about the spec
-- The spec sets no limit on a bound, but a few bytes can stand for a whole span, and with a huge one they used up all memory. So `span`'s upper bound is now at most 1,048,576, and a wider one, such as a plain `u32`, stops the build. A limit on each call would allow any bound, but would refuse some reports that are within it, against rule 1. Is that the right limit?
-- The spec names three bounded fields: sequence span, run length and delta ticks. Those alone don't say which packets a report is about, or what its first delta is measured from. So a report also has `first_sequence` and `start_tick`, and a record has exactly these five fields. Should a developer be able to add others, such as a stream's id?
-- A value of a bounded type can't be out of range, so the declared record can never hold an out-of-range report. Such a report is refused where it can exist: as plain numbers, as arrival times, or as bytes.
-- The spec allows no spare bits, so nothing detects a flipped bit or a peer with other bounds, and either can give wrong arrivals with no error. Does the transport catch those, or should a report have a checksum?
-- The spec allows any declared range, but a run's length has to start at 1, and every value has to fit an Int. That rules out a 64-bit NTP time as `start_tick`. Is either needed?
+None.
 
 ## Rules that must always hold
 1. I get back exactly the report that I encoded, for every report within my bounds.
@@ -13,7 +9,9 @@
 3. Each field takes the fewest bits that can tell the values of its range apart.
 4. The runs of a report add up to the packets that it covers, and each packet that arrived has one delta.
 5. A report that breaks a rule gives me no bytes, and I'm told a field and a rule that it really broke.
-6. No bytes from the network can crash `decode` or `expand`, make them hold more packets than my `span` allows, which is at most 1,048,576, or give me a report that breaks a rule.
+6. No bytes from the network can crash `decode`, `expand` or `expand_near`, make them hold more packets than my `span` allows, which is at most 1,048,576, or give me a report that breaks a rule.
+7. Every packet that I hand to `summarize_all` is in exactly one report, and no report encodes to more than my limit.
+8. Any one of those reports gives the sender its packets' true sequence numbers, losses and ticks, if each hint is less than half a cycle from the report's full number.
 
 ## Other rules
 - If a report breaks several rules, the refusal names the first that's found, going through the fields in the order that they're sent. The runs' lengths come before their sum, and the number of deltas before their values.
@@ -23,3 +21,8 @@
 - Only `start_tick` and the deltas are bounded, so an arrival's tick may be past `start_tick`'s range. `expand` refuses deltas that lead to a tick that an Int can't hold, though `encode` and `decode` carry them.
 - `decode` refuses spare bytes after a report, and padding that isn't zero, so a report has just one encoding.
 - A field's values have to fit an Int, so a `u64` field needs an upper bound of its own, which is at most `it < 1 << 63`. A looser condition is harmless beside a tighter one.
+- `summarize_all` checks the limit, then every packet's sequence number, and then each report in order, its full start tick before its span.
+- If any packet's full sequence number won't fit an Int, the refusal names `first_sequence`, with the range that would leave room for them all. A full start tick that won't fit is refused as `start_tick`, with an Int's range.
+- `expand_near` checks the report's own rules before its full numbers. Only the full ticks have to fit an Int, so it may accept a report whose wrapped ticks `expand` would refuse, or the other way around.
+- The least limit is the size of one run and one delta after the first three fields, even if `span`'s bounds allow no report of one packet.
+- If `span`'s upper bound is 0, `summarize_all` refuses any packets, as a span of 1.
