@@ -24,6 +24,7 @@ import ./codec/refusal
 import ./codec/stream
 import ./codec/timeline
 import ./codec/wire
+import ./codec/wrapping
 
 pub type Arrivals = timeline.Arrivals
 pub type Bounds = bounds.Bounds
@@ -111,6 +112,18 @@ pub fn expand<Report: Owned + record of ReportField>(report: Report) -> Arrivals
   }
 
   timeline.expand(to_draft(report), layout<Report>)
+}
+
+// Returns a report's arrivals in full numbers. Its first sequence number and its start tick are the
+// ones nearest the hints that wrap to the report's, or the larger of two. So they're the true ones
+// if each hint is less than half a cycle away. It refuses what `encode` does, and a full sequence
+// number or tick that an Int can't hold.
+pub fn expand_near<Report: Owned + record of ReportField>(
+  report: Report,
+  sequence_hint: Int,
+  tick_hint: Int,
+) -> Arrivals fails Refusal {
+  wrapping.expand_near(to_draft(report), sequence_hint, tick_hint, layout<Report>)
 }
 
 // Returns the bounds that were read from the record. Each has a `width()` in bits.
