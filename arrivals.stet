@@ -10,7 +10,8 @@
 //       deltas: List<DeltaTicks>,
 //     }
 //
-// A receiver calls `summarize` and `encode`, and the sender calls `decode` and `expand`.
+// A receiver calls `summarize_all` and `encode`, and the sender calls `decode` and `expand_near`.
+// For one report whose numbers already fit their fields, there are `summarize` and `expand`.
 
 pub module
 
@@ -18,6 +19,7 @@ must be proved
 must only panic explicitly
 
 import ./codec/bounds
+import ./codec/cutting
 import ./codec/draft
 import ./codec/record { layout, to_draft, to_report }
 import ./codec/refusal
@@ -31,6 +33,7 @@ pub type Bounds = bounds.Bounds
 pub type Draft = draft.Draft
 pub type Field = refusal.Field
 pub type Layout = draft.Layout
+pub type LimitTooSmall = cutting.LimitTooSmall
 pub type Malformed = wire.Malformed
 pub type Refusal = refusal.Refusal
 pub type Rule = refusal.Rule
@@ -50,6 +53,17 @@ pub fn summarize<Report: Owned + record of ReportField>(seen: Arrivals) -> Repor
   claim if succeeds { is_valid(result) and seen.are_told_by(to_draft(result)) }
 
   to_report<Report>(timeline.summarize(seen, layout<Report>))
+}
+
+// Returns reports of any number of packets, in order of sequence. Each takes as many as it can, and
+// encodes to at most `max_bytes`. The sequence numbers and ticks are full ones, and are wrapped
+// into their fields. It refuses a limit that's too small for one arrival, a report that would break
+// the span's bounds, and a full sequence number or start tick that an Int can't hold.
+pub fn summarize_all<Report: Owned + record of ReportField>(
+  seen: Arrivals,
+  max_bytes: Int,
+) -> List<Report> fails Refusal | LimitTooSmall {
+  cutting.summarize_all(seen, max_bytes, layout<Report>).map(draft => to_report<Report>(draft))
 }
 
 // Returns the report that has these numbers, unless they break a rule. Use it if you work out the

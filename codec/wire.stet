@@ -12,7 +12,7 @@
 part proofs/wire
 
 import ./bounds { Bounds, Width }
-import ./draft { Draft, Layout, Run, arrivals_in, count_arrivals, packets_in }
+import ./draft { Draft, Layout, Run, arrivals_in, count_arrivals, max_span, packets_in }
 import ./refusal { Field, Refusal, Rule, in_range }
 import ./stream {
   Reader, Writer, bits_determine_code, byte_bits, code_bits, holds, is_padding,
@@ -132,6 +132,15 @@ spec fn breaks_runs(
 }
 
 // ## Encoding
+
+// Returns how many bytes a report takes, if it has this many runs and deltas.
+pub fn encoded_size(run_count: Size, delta_count: Size, layout: Layout) -> Int {
+  proved require run_count <= max_span, delta_count <= max_span
+
+  header = layout.first_sequence.width() + layout.start_tick.width() + layout.span.width()
+  runs = run_count * (1 + layout.run_length.width())
+  (header + runs + delta_count * layout.delta.width() + 7) / 8
+}
 
 pub fn encode(draft: Draft, layout: Layout) -> List<u8> fails Refusal {
   claim never panics

@@ -17,6 +17,14 @@ fn unwrapped(layout: Layout) -> Layout {
   Layout { ..layout, first_sequence: any_int, start_tick: any_int }
 }
 
+// Returns one report of these arrivals, with its first sequence number and its start tick wrapped.
+pub fn summarize_wrapped(full: Arrivals, layout: Layout) -> Draft fails Refusal {
+  var draft = timeline.summarize(full, unwrapped(layout))
+  draft.first_sequence = layout.first_sequence.wrap(full.first_sequence)
+  draft.start_tick = layout.start_tick.wrap(full.start_tick)
+  draft
+}
+
 pub fn expand_near(
   take draft: Draft,
   sequence_hint: Int,
