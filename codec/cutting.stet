@@ -27,7 +27,7 @@ pub fn summarize_all(seen: Arrivals, max_bytes: Int, layout: Layout) -> List<Dra
     span = longest_span(seen.ticks[at..], max_bytes, layout)
     ticks = seen.ticks[at..at + span]
     start_tick = in_range(start_of(ticks, latest, layout.delta), any_int, :start_tick)
-    full = Arrivals { first_sequence: seen.first_sequence + at, start_tick, ticks }
+    full = Arrivals { first_sequence: seen.first_sequence + at, start_tick, ticks: copy ticks }
     drafts.push(summarize_wrapped(full, layout))
     latest = latest_of(ticks, latest)
     at += span
@@ -39,33 +39,39 @@ pub fn summarize_all(seen: Arrivals, max_bytes: Int, layout: Layout) -> List<Dra
 // Returns how many of these packets the next report takes. It looks at most one packet further,
 // which keeps the time for all of the reports in step with the number of packets.
 fn longest_span(ticks: [Int?], max_bytes: Int, layout: Layout) -> Int {
+  require ticks.size >= 1
+
+  // This is short, so that `stet add` can see that the cutting ends.
+  claim 1 <= result <= ticks.size
+
   var run_count = 0, run_length = 0, delta_count = 0, previous: Int? = none
   for i, arrival in ticks {
-    // The first packet is always taken. If the span allows none, that report is then refused.
-    if i >= max(layout.span.high, 1) { return i }
-
-    if i == 0
-        or run_length == layout.run_length.high
-        or (arrival is none) != (ticks[i - 1] is none) {
+    same_status = i > 0 and (arrival is none) == (ticks[i - 1] is none)
+    if same_status and run_length < layout.run_length.high {
+      run_length += 1
+    } else {
       run_count += 1
-      run_length = 0
+      run_length = 1
     }
 
-    run_length += 1
     if arrival is some(tick) {
-      if previous is some(before)
-          and not (layout.delta.low <= i128(tick) - before <= layout.delta.high) {
-        return i
-      }
-
+      if previous is some(before) and not is_in_reach(before, tick, layout.delta) { return i }
       delta_count += 1
       previous = tick
     }
 
-    if encoded_size(run_count, delta_count, layout) > max_bytes { return i }
+    // The first packet is always taken. If the span allows none, that report is then refused.
+    if i == 0 { continue }
+    if i >= layout.span.high or encoded_size(run_count, delta_count, layout) > max_bytes {
+      return i
+    }
   }
 
   ticks.size
+}
+
+fn is_in_reach(from: Int, to: Int, deltas: Bounds) -> Bool {
+  deltas.low <= i128(to) - from <= deltas.high
 }
 
 // Returns a report's full start tick, given the latest tick before its packets. Its first delta is
