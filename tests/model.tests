@@ -3,9 +3,12 @@
 // right thing.
 
 import ../codec/bounds { Bounds }
+import ../codec/cutting { LimitTooSmall }
 import ../codec/draft { Layout, max_span }
+import ../codec/refusal { Refusal }
 import ../codec/timeline { Arrivals }
 import ../codec/wire
+import ../codec/wrapping
 
 // Adds a number's bits, doubling until there are enough codes for its range.
 fn add_number(edit bits: List<Bool>, value: Int, bounds: Bounds) {
@@ -108,4 +111,152 @@ test "every two bytes are refused, or are what their report encodes to" {
   }
 
   expect accepted > 0
+}
+
+// ## Any arrivals, in as many reports as it takes
+
+// Whether the packets could be one report, if the span had no lower bound.
+fn could_be_one_report(ticks: [Int?], max_bytes: Int, layout: Layout) -> Bool {
+  arrived = ticks.filter_map(tick => tick)
+  for i in 1..arrived.size {
+    if not (layout.delta.low <= arrived[i] - arrived[i - 1] <= layout.delta.high) { return false }
+  }
+
+  bytes = plain_encode(Arrivals { first_sequence: 0, start_tick: 0, ticks }, layout)
+  ticks.size <= layout.span.high and bytes.size <= max_bytes
+}
+
+// Returns each report's arrivals in full numbers. It encodes a report again for every packet.
+fn plain_cut(seen: Arrivals, max_bytes: Int, layout: Layout) -> List<Arrivals> {
+  var first_delta = layout.delta.low
+  for delta in layout.delta.low..=layout.delta.high {
+    if delta.abs() < first_delta.abs() { first_delta = delta }
+  }
+
+  var pieces = List<Arrivals>(), from = 0
+  for end in 1..=seen.ticks.size {
+    if end < seen.ticks.size and could_be_one_report(seen.ticks[from..=end], max_bytes, layout) {
+      continue
+    }
+
+    ticks = seen.ticks[from..end]
+    start_tick = if ticks.filter_map(tick => tick).first() is some(first) {
+      first - first_delta
+    } else {
+      seen.ticks[..from].filter_map(tick => tick).last() else seen.start_tick
+    }
+
+    pieces.push(Arrivals { first_sequence: seen.first_sequence + from, start_tick, ticks })
+    from = end
+  }
+
+  pieces
+}
+
+fn cycle_of(bounds: Bounds) -> Int { bounds.high - bounds.low + 1 }
+
+// Returns how far whole cycles have to move a number to bring it into range.
+fn plain_shift(full: Int, bounds: Bounds) -> Int {
+  var shift = 0
+  while full + shift < bounds.low { shift += cycle_of(bounds) }
+  while full + shift > bounds.high { shift -= cycle_of(bounds) }
+  shift
+}
+
+fn plain_wrap(full: Arrivals, layout: Layout) -> Arrivals {
+  shift = plain_shift(full.start_tick, layout.start_tick)
+  Arrivals {
+    first_sequence: full.first_sequence + plain_shift(full.first_sequence, layout.first_sequence),
+    start_tick: full.start_tick + shift,
+    ticks: full.ticks.map(arrival => arrival.map(tick => tick + shift)),
+  }
+}
+
+fn expect_plain_reports(seen: Arrivals, max_bytes: Int, layout: Layout) {
+  least = plain_encode(Arrivals { first_sequence: 0, start_tick: 0, ticks: [0] }, layout).size
+  if max_bytes < least {
+    expect cutting.summarize_all(seen, max_bytes, layout) fails LimitTooSmall(refusal)
+      and refusal == LimitTooSmall { limit: max_bytes, least }
+    return
+  }
+
+  pieces = plain_cut(seen, max_bytes, layout)
+  if pieces.first_where(piece => not (layout.span.low <= piece.ticks.size <= layout.span.high))
+      is some(piece) {
+    expect cutting.summarize_all(seen, max_bytes, layout) fails Refusal(refusal)
+      and refusal == Refusal { field: :span, rule: :in_range(layout.span, piece.ticks.size) }
+    return
+  }
+
+  sent = cutting.summarize_all(seen, max_bytes, layout).map(draft => wire.encode(draft, layout))
+  expect sent == pieces.map(piece => plain_encode(plain_wrap(piece, layout), layout))
+
+  // Each report is read alone, with the furthest hints that are under half a cycle away.
+  for i, piece in pieces {
+    expect sent[i].size <= max_bytes
+    for side in [-1, 1] {
+      sequence_hint = piece.first_sequence + side * ((cycle_of(layout.first_sequence) - 1) / 2)
+      tick_hint = piece.start_tick - side * ((cycle_of(layout.start_tick) - 1) / 2)
+      expect wrapping.expand_near(wire.decode(sent[i], layout), sequence_hint, tick_hint, layout)
+        == piece
+    }
+  }
+}
+
+// The numbers are small, so that every reason to end a report comes up often.
+type Few = Int where 0 <= it <= 12
+type Small = Int where -12 <= it <= 12
+
+data Burst { count: Few, gap: Small? }
+
+fn reaching(range: (Small, Few)) -> Bounds { Bounds { low: range.0, high: range.0 + range.1 } }
+
+test "any arrivals are cut as the plain version cuts them, and each report reads back alone" (
+  origin: (i8, i8, i8),
+  bursts: List<Burst>,
+  ranges: [(Small, Few); 3],
+  spans: (Few, Few),
+  longest_run: Few,
+  max_bytes: Few,
+) {
+  var ticks = List<Int?>(), now = Int(origin.2)
+  for burst in bursts {
+    for _ in 0..Int(burst.count) {
+      now += burst.gap else 0
+      ticks.push(burst.gap.map(_ => now))
+    }
+  }
+
+  seen = Arrivals { first_sequence: origin.0, start_tick: origin.1, ticks }
+  for shortest in [0, 1, Int(spans.0)] {
+    expect_plain_reports(seen, max_bytes, Layout {
+      first_sequence: reaching(ranges[0]),
+      start_tick: reaching(ranges[1]),
+      span: Bounds { low: shortest, high: shortest + 3 * spans.1 },
+      run_length: Bounds { low: 1, high: 1 + longest_run },
+      delta: reaching(ranges[2]),
+    })
+  }
+}
+
+test "every six packets that are lost, on time or late are cut as the plain version cuts them" {
+  layout = Layout {
+    first_sequence: Bounds { low: 1, high: 3 },
+    start_tick: Bounds { low: -2, high: 1 },
+    span: Bounds { low: 1, high: 5 },
+    run_length: Bounds { low: 1, high: 2 },
+    delta: Bounds { low: 1, high: 3 },
+  }
+
+  max_bytes = each(2, 3, 4)
+  for number in 0..729 {
+    var ticks = List<Int?>(), digits = number, now = 0
+    for _ in 0..6 {
+      now += [0, 3, 4][digits % 3]
+      ticks.push(if digits % 3 == 0 { none } else { now })
+      digits /= 3
+    }
+
+    expect_plain_reports(Arrivals { first_sequence: -1, start_tick: 7, ticks }, max_bytes, layout)
+  }
 }

@@ -1,0 +1,71 @@
+// Reports on two million packets in each of the ways that could be slow, with README.md's bounds.
+// If the time grew with the square of their number, this would take hours, and not seconds.
+
+import arrivals { Arrivals, Run }
+
+const packet_count = 2_000_000
+
+type Tick = Int where 0 <= it < 1 << 24
+type Span = Int where 1 <= it <= 1_000
+type RunLength = Int where 1 <= it <= 128
+type DeltaTicks = Int where -16 <= it <= 239
+
+data Feedback {
+  first_sequence: u16,
+  start_tick: Tick,
+  span: Span,
+  runs: List<Run<RunLength>>,
+  deltas: List<DeltaTicks>,
+}
+
+fn reports_of(ticks: [Int?], max_bytes: Int) -> List<Feedback> {
+  arrivals.summarize_all<Feedback>(Arrivals { first_sequence: 0, start_tick: 0, ticks }, max_bytes)
+}
+
+// Whether there are this many reports, all within the limit, and the sender learns every tick.
+fn reads_back(ticks: [Int?], max_bytes: Int, report_count: Int) -> Bool {
+  reports = reports_of(ticks, max_bytes)
+  var learned = List<Int?>(), tick_hint = 0
+  for report in reports {
+    bytes = arrivals.encode(report)
+    told = arrivals.expand_near(arrivals.decode<Feedback>(bytes), learned.size, tick_hint)
+    if bytes.size > max_bytes or told.first_sequence != learned.size { return false }
+    learned.extend(told.ticks)
+    tick_hint = told.start_tick
+  }
+
+  reports.size == report_count and learned == ticks
+}
+
+fn spaced(gap: Int) -> List<Int?> { List.filled_by(packet_count, i => some(gap * i)) }
+
+fn wraps_the_last_report() -> Bool {
+  reports = reports_of(spaced(300), 1_200)
+  last = reports.last() else return false
+  last.first_sequence == 33_919 and last.start_tick == 12_797_140
+}
+
+// No report of the outage has an arrival, and the nearest ones are as far away as they can be.
+fn one_long_outage() -> List<Int?> {
+  var ticks: List<Int?> = List.filled(packet_count, none)
+  ticks[0] = 77
+  ticks[packet_count - 1] = 99
+  ticks
+}
+
+fn main() -> u8 {
+  checks = [
+    ("a long gap before each packet", reads_back(spaced(300), 1_200, packet_count)),
+    ("the last report's numbers", wraps_the_last_report()),
+    ("the least limit", reads_back(spaced(20), 9, packet_count)),
+    ("full spans", reads_back(spaced(20), 1_200, 2_000)),
+    // Nine bytes hold one arrival, or two full runs of losses.
+    ("one long outage", reads_back(one_long_outage(), 9, 7_815)),
+  ]
+
+  for (name, passed) in checks {
+    if not passed { Log.line("failed: {name}") }
+  }
+
+  if checks.all(check => check.1) { 0 } else { 1 }
+}
