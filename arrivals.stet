@@ -137,6 +137,23 @@ pub fn expand_near<Report: Owned + record of ReportField>(
   sequence_hint: Int,
   tick_hint: Int,
 ) -> Arrivals fails Refusal {
+  claim never panics
+  claim terminates
+  claim if fails refused {
+    wrapping.stops_expanding_near(
+      refused,
+      to_draft(report),
+      sequence_hint,
+      tick_hint,
+      layout<Report>,
+    )
+  }
+
+  claim if succeeds { are_nearest(result, report, sequence_hint, tick_hint) }
+  claim every seen: Arrivals {
+    if are_nearest(seen, report, sequence_hint, tick_hint) { succeeds and result == seen }
+  }
+
   wrapping.expand_near(to_draft(report), sequence_hint, tick_hint, layout<Report>)
 }
 
@@ -154,4 +171,14 @@ pub spec fn is_encoding<Report: Owned + record of ReportField>(
   report: Report,
 ) -> Bool {
   stream.holds(bytes, wire.report_bits(to_draft(report), layout<Report>))
+}
+
+// Whether these are the report's arrivals, in the full numbers that are nearest the hints.
+pub spec fn are_nearest<Report: Owned + record of ReportField>(
+  full: Arrivals,
+  report: Report,
+  sequence_hint: Int,
+  tick_hint: Int,
+) -> Bool {
+  wrapping.are_nearest(full, to_draft(report), sequence_hint, tick_hint, layout<Report>)
 }

@@ -102,3 +102,7 @@ pub fn send_draft(draft: Draft) -> List<u8> {
 }
 
 pub fn receive(bytes: [u8]) -> Arrivals { arrivals.expand(arrivals.decode<Feedback>(bytes)) }
+
+pub fn receive_near(bytes: [u8], sequence_hint: Int, tick_hint: Int) -> Arrivals {
+  arrivals.expand_near(arrivals.decode<Feedback>(bytes), sequence_hint, tick_hint)
+}

@@ -17,20 +17,20 @@ pub data Arrivals {
 }
 
 // The tick of the last packet that arrived, or else the start.
-spec fn last_tick(start: Int, ticks: [Int?]) -> Int {
+pub spec fn last_tick(start: Int, ticks: [Int?]) -> Int {
   if ticks.is_empty() { return start }
   ticks[ticks.size - 1] else last_tick(start, ticks[..ticks.size - 1])
 }
 
 // How long after the one before it each packet arrived, leaving out those that didn't.
-spec fn gaps(start: Int, ticks: [Int?]) -> List<Int> {
+pub spec fn gaps(start: Int, ticks: [Int?]) -> List<Int> {
   if ticks.is_empty() { return [] }
   earlier = ticks[..ticks.size - 1]
   tick = ticks[ticks.size - 1] else return gaps(start, earlier)
   gaps(start, earlier) + [tick - last_tick(start, earlier)]
 }
 
-spec fn statuses_of(ticks: [Int?]) -> List<Bool> { ticks.map(tick => tick is not none) }
+pub spec fn statuses_of(ticks: [Int?]) -> List<Bool> { ticks.map(tick => tick is not none) }
 
 // Whether the report says just what the receiver saw.
 pub spec fn Arrivals.are_told_by(self, draft: Draft) -> Bool {
@@ -120,7 +120,7 @@ pub spec fn ticks_fit(start: Int, deltas: [Int]) -> Bool {
 }
 
 // Whether the refusal names the first delta that leads to a tick that an Int can't hold.
-spec fn names_overflow(refusal: Refusal, start: Int, deltas: [Int]) -> Bool {
+pub spec fn names_overflow(refusal: Refusal, start: Int, deltas: [Int]) -> Bool {
   refusal.rule is :tick_fits
     and refusal.field is :delta(i)
     and i < deltas.size
