@@ -21,6 +21,29 @@ pub spec fn are_longest(runs: [Run<Int>], longest: Int) -> Bool {
   }
 }
 
+// How many packets the last run has, if a stretch is only split where a run is full.
+pub spec fn last_run_length(statuses: [Bool], longest: Int) -> Int {
+  claim result >= min(statuses.size, 1)
+
+  if statuses.size <= 1 { return statuses.size }
+  earlier = statuses[..statuses.size - 1]
+  length = last_run_length(earlier, longest)
+  if earlier[earlier.size - 1] == statuses[earlier.size] and length < longest {
+    length + 1
+  } else {
+    1
+  }
+}
+
+// How many such runs these packets take.
+pub spec fn runs_needed(statuses: [Bool], longest: Int) -> Int {
+  claim 0 <= result <= statuses.size
+
+  if statuses.is_empty() { return 0 }
+  count = runs_needed(statuses[..statuses.size - 1], longest)
+  if last_run_length(statuses, longest) == 1 { count + 1 } else { count }
+}
+
 pub fn to_runs(statuses: [Bool], longest: Int) -> List<Run<Int>> {
   require longest >= 1
   claim statuses_in(result) == statuses
@@ -71,4 +94,33 @@ pub proof fn statuses_add_up(runs: [Run<Int>]) {
   require every run in runs { run.length >= 1 }
   claim statuses_in(runs).size == packets_in(runs)
   claim statuses_in(runs).count_of(true) == arrivals_in(runs)
+}
+
+// Counting a packet at a time finds as many runs as `to_runs` makes.
+pub proof fn runs_are_counted(runs: [Run<Int>], longest: Int) {
+  require are_longest(runs, longest), every run in runs { 1 <= run.length <= longest }
+  claim runs_needed(statuses_in(runs), longest) == runs.size
+  claim if runs.last() is some(last) {
+    last_run_length(statuses_in(runs), longest) == last.length
+      and statuses_in(runs).last() == last.is_received
+  }
+
+  if runs.last() is some(last) {
+    earlier = runs[..runs.size - 1]
+    runs_are_counted(earlier, longest)
+    prove statuses_in(runs) == statuses_in(earlier) + repeated(last.is_received, last.length)
+    run_counts_once(statuses_in(earlier), last.is_received, last.length, longest)
+  }
+}
+
+proof fn run_counts_once(before: [Bool], status: Bool, length: Int, longest: Int) {
+  require 1 <= length <= longest
+  require before.last() != status or last_run_length(before, longest) == longest
+  decreases length
+  claim last_run_length(before + repeated(status, length), longest) == length
+  claim runs_needed(before + repeated(status, length), longest) == runs_needed(before, longest) + 1
+
+  if length > 1 { run_counts_once(before, status, length - 1, longest) }
+  all = before + repeated(status, length)
+  prove all[..all.size - 1] == before + repeated(status, length - 1)
 }
