@@ -63,6 +63,20 @@ pub fn summarize_all<Report: Owned + record of ReportField>(
   seen: Arrivals,
   max_bytes: Int,
 ) -> List<Report> fails Refusal | LimitTooSmall {
+  spec least = wire.bytes_needed(1, 1, layout<Report>)
+
+  claim never panics
+  claim terminates
+  claim (fails LimitTooSmall) == (max_bytes < least)
+  claim if fails LimitTooSmall(refused) { refused.limit == max_bytes and refused.least == least }
+  claim if fails Refusal(refused) {
+    cutting.stops_cutting(refused, seen, max_bytes, layout<Report>)
+  }
+
+  claim if succeeds {
+    cutting.are_all_reports(result.map(report => to_draft(report)), seen, max_bytes, layout<Report>)
+  }
+
   cutting.summarize_all(seen, max_bytes, layout<Report>).map(draft => to_report<Report>(draft))
 }
 

@@ -106,3 +106,7 @@ pub fn receive(bytes: [u8]) -> Arrivals { arrivals.expand(arrivals.decode<Feedba
 pub fn receive_near(bytes: [u8], sequence_hint: Int, tick_hint: Int) -> Arrivals {
   arrivals.expand_near(arrivals.decode<Feedback>(bytes), sequence_hint, tick_hint)
 }
+
+pub fn report_on_all(seen: Arrivals, max_bytes: Int) -> List<Feedback> {
+  arrivals.summarize_all<Feedback>(seen, max_bytes)
+}

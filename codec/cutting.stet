@@ -1,11 +1,14 @@
 // Cuts any number of packets into reports, each of which takes as many as it can.
 
+part proofs/cutting
+
 import ./bounds { Bounds }
 import ./draft { Draft, Layout }
 import ./refusal { Refusal, in_range }
-import ./timeline { Arrivals }
-import ./wire { encoded_size }
-import ./wrapping { any_int, room_for, summarize_wrapped }
+import ./runs { are_longest, last_run_length, runs_are_counted, runs_needed, statuses_add_up }
+import ./timeline { Arrivals, gaps, last_tick, one_gap_per_arrival, statuses_of }
+import ./wire { bytes_needed, encoded_size }
+import ./wrapping { any_int, names_range, room_for, sequences_fit, summarize_wrapped, tells }
 
 // A report of one packet that arrived takes `least` bytes, which is more than the limit.
 pub data LimitTooSmall { limit: Int, least: Int }
@@ -14,8 +17,141 @@ LimitTooSmall is Shown {
   fn text(self) -> Text { "the limit must be at least {@least} bytes, but is {@limit}" }
 }
 
+// ## Where the cuts go
+
+// Whether each arrival after the first is an allowed delta from the one before it.
+spec fn later_gaps_fit(ticks: [Int?], deltas: Bounds) -> Bool {
+  all = gaps(0, ticks)
+  every i in 1..all.size { deltas.has(all[i]) }
+}
+
+// The size of a report of these packets.
+spec fn size_of(ticks: [Int?], layout: Layout) -> Int {
+  statuses = statuses_of(ticks)
+  bytes_needed(runs_needed(statuses, layout.run_length.high), statuses.count_of(true), layout)
+}
+
+// Whether these packets give no reason to end a report.
+spec fn fit_one_report(ticks: [Int?], max_bytes: Int, layout: Layout) -> Bool {
+  later_gaps_fit(ticks, layout.delta)
+    and ticks.size <= layout.span.high
+    and size_of(ticks, layout) <= max_bytes
+}
+
+// Whether a report that starts with these packets takes `span` of them. It always takes one.
+spec fn is_longest_span(span: Int, ticks: [Int?], max_bytes: Int, layout: Layout) -> Bool {
+  1 <= span <= ticks.size
+    and (span == 1 or fit_one_report(ticks[..span], max_bytes, layout))
+    and (span == ticks.size or not fit_one_report(ticks[..=span], max_bytes, layout))
+}
+
+spec fn first_tick(ticks: [Int?]) -> Int? {
+  if ticks.is_empty() { return none }
+  first_tick(ticks[..ticks.size - 1]) else ticks[ticks.size - 1]
+}
+
+// The full start tick of a report of `span` packets, which begins `at` packets in.
+pub spec fn full_start(seen: Arrivals, at: Int, span: Int, layout: Layout) -> Int {
+  if not (0 <= at <= at + span <= seen.ticks.size) { return seen.start_tick }
+  first =
+    first_tick(seen.ticks[at..at + span]) else return last_tick(seen.start_tick, seen.ticks[..at])
+  first - first_delta(layout.delta)
+}
+
+// Whether this is the report that begins `at` packets in.
+pub spec fn is_report_at(
+  draft: Draft,
+  at: Int,
+  seen: Arrivals,
+  max_bytes: Int,
+  layout: Layout,
+) -> Bool {
+  opaque
+
+  start_tick = full_start(seen, at, draft.span, layout)
+  0 <= at < seen.ticks.size
+    and is_longest_span(draft.span, seen.ticks[at..], max_bytes, layout)
+    and draft.is_valid(layout)
+    and are_longest(draft.runs, layout.run_length.high)
+    and bytes_needed(draft.runs.size, draft.deltas.size, layout) <= max_bytes
+    and sequences_fit(seen.first_sequence + at, draft.span)
+    and any_int.has(start_tick)
+    and tells(draft, seen.first_sequence + at, start_tick, seen.ticks[at..at + draft.span], layout)
+}
+
+pub spec fn packets_covered(drafts: [Draft]) -> Int { drafts.sum(draft => draft.span) }
+
+// Whether each report begins just where the one before it ends, from the first packet on.
+spec fn are_first_reports(drafts: [Draft], seen: Arrivals, max_bytes: Int, layout: Layout) -> Bool {
+  every i, draft in drafts {
+    is_report_at(draft, packets_covered(drafts[..i]), seen, max_bytes, layout)
+  }
+}
+
+// Whether these reports cover every packet, in order.
+pub spec fn are_all_reports(
+  drafts: [Draft],
+  seen: Arrivals,
+  max_bytes: Int,
+  layout: Layout,
+) -> Bool {
+  are_first_reports(drafts, seen, max_bytes, layout) and packets_covered(drafts) == seen.ticks.size
+}
+
+// Whether this is the reason that the arrivals can't be reported.
+pub spec fn stops_cutting(
+  refusal: Refusal,
+  seen: Arrivals,
+  max_bytes: Int,
+  layout: Layout,
+) -> Bool {
+  if not sequences_fit(seen.first_sequence, seen.ticks.size) {
+    return names_range(refusal, :first_sequence, seen.first_sequence, room_for(seen.ticks.size))
+  }
+
+  any earlier: List<Draft>, span: Int {
+    are_first_reports(earlier, seen, max_bytes, layout)
+      and stops_report(refusal, packets_covered(earlier), span, seen, max_bytes, layout)
+  }
+}
+
+// Whether the report that begins `at` packets in takes `span` of them, and deserves the refusal.
+spec fn stops_report(
+  refusal: Refusal,
+  at: Int,
+  span: Int,
+  seen: Arrivals,
+  max_bytes: Int,
+  layout: Layout,
+) -> Bool {
+  start_tick = full_start(seen, at, span, layout)
+  0 <= at < seen.ticks.size
+    and is_longest_span(span, seen.ticks[at..], max_bytes, layout)
+    and if any_int.has(start_tick) {
+      names_range(refusal, :span, span, layout.span)
+    } else {
+      names_range(refusal, :start_tick, start_tick, any_int)
+    }
+}
+
+// ## Cutting
+
 pub fn summarize_all(seen: Arrivals, max_bytes: Int, layout: Layout) -> List<Draft>
     fails Refusal | LimitTooSmall {
+  claim never panics
+  claim terminates
+  claim (fails LimitTooSmall) == (max_bytes < bytes_needed(1, 1, layout))
+  claim if fails LimitTooSmall(refusal) {
+    refusal.limit == max_bytes and refusal.least == bytes_needed(1, 1, layout)
+  }
+
+  claim if fails Refusal(refusal) { stops_cutting(refusal, seen, max_bytes, layout) }
+  claim if succeeds {
+    every draft in result { draft.is_valid(layout) }
+  }
+
+  claim if succeeds { are_all_reports(result, seen, max_bytes, layout) }
+
   least = encoded_size(1, 1, layout)
   if max_bytes < least { fail LimitTooSmall { limit: max_bytes, least } }
   _ = in_range(seen.first_sequence, room_for(seen.ticks.size), :first_sequence)
@@ -24,16 +160,49 @@ pub fn summarize_all(seen: Arrivals, max_bytes: Int, layout: Layout) -> List<Dra
   while at < seen.ticks.size {
     decreases seen.ticks.size - at
 
+    invariant 0 <= at <= seen.ticks.size and at == packets_covered(drafts) and drafts.size <= at
+    invariant latest == last_tick(seen.start_tick, seen.ticks[..at])
+    invariant are_first_reports(drafts, seen, max_bytes, layout)
+    invariant every draft in drafts { draft.is_valid(layout) }
+
     span = longest_span(seen.ticks[at..], max_bytes, layout)
-    ticks = seen.ticks[at..at + span]
-    start_tick = in_range(start_of(ticks, latest, layout.delta), any_int, :start_tick)
-    full = Arrivals { first_sequence: seen.first_sequence + at, start_tick, ticks: copy ticks }
-    drafts.push(summarize_wrapped(full, layout))
-    latest = latest_of(ticks, latest)
+    proof blame_next(drafts, span, seen, max_bytes, layout)
+    drafts.push(report_at(seen, at, span, latest, max_bytes, layout))
+    proof last_tick_carries_over(seen.start_tick, seen.ticks, at, at + span)
+    latest = latest_of(seen.ticks[at..at + span], latest)
     at += span
   }
 
   drafts
+}
+
+// Returns the report of `span` packets that begins `at` packets in, given the latest tick before
+// it.
+fn report_at(
+  seen: Arrivals,
+  at: Int,
+  span: Int,
+  latest: Int,
+  max_bytes: Int,
+  layout: Layout,
+) -> Draft fails Refusal {
+  proved require 0 <= at < seen.ticks.size,
+    is_longest_span(span, seen.ticks[at..], max_bytes, layout)
+  proved require latest == last_tick(seen.start_tick, seen.ticks[..at])
+  proved require sequences_fit(seen.first_sequence, seen.ticks.size),
+    bytes_needed(1, 1, layout) <= max_bytes
+  claim if succeeds { result.span == span and result.is_valid(layout) }
+  claim if succeeds { is_report_at(result, at, seen, max_bytes, layout) }
+  claim if fails refusal { stops_report(refusal, at, span, seen, max_bytes, layout) }
+
+  ticks = seen.ticks[at..at + span]
+  start_tick = in_range(start_of(ticks, latest, layout.delta), any_int, :start_tick)
+  proof only_first_gap_moves(start_tick, ticks)
+  proof one_gap_per_arrival(start_tick, ticks)
+  full = Arrivals { first_sequence: seen.first_sequence + at, start_tick, ticks: copy ticks }
+  draft = summarize_wrapped(full, layout)
+  proof runs_are_counted(draft.runs, layout.run_length.high)
+  draft
 }
 
 // Returns how many of these packets the next report takes. It looks at most one packet further,
@@ -43,9 +212,19 @@ fn longest_span(ticks: [Int?], max_bytes: Int, layout: Layout) -> Int {
 
   // This is short, so that `stet add` can see that the cutting ends.
   claim 1 <= result <= ticks.size
+  claim is_longest_span(result, ticks, max_bytes, layout)
 
   var run_count = 0, run_length = 0, delta_count = 0, previous: Int? = none
   for i, arrival in ticks {
+    invariant run_count == runs_needed(statuses_of(ticks[..i]), layout.run_length.high)
+    invariant run_length == last_run_length(statuses_of(ticks[..i]), layout.run_length.high)
+    invariant delta_count == statuses_of(ticks[..i]).count_of(true)
+    invariant previous
+      == if gaps(0, ticks[..i]).is_empty() { none } else { some(last_tick(0, ticks[..i])) }
+    invariant later_gaps_fit(ticks[..i], layout.delta)
+    invariant i <= 1 or fit_one_report(ticks[..i], max_bytes, layout)
+
+    prove statuses_of(ticks[..=i])[..i] == statuses_of(ticks[..i])
     same_status = i > 0 and (arrival is none) == (ticks[i - 1] is none)
     if same_status and run_length < layout.run_length.high {
       run_length += 1
@@ -74,18 +253,35 @@ fn is_in_reach(from: Int, to: Int, deltas: Bounds) -> Bool {
   deltas.low <= i128(to) - from <= deltas.high
 }
 
-// Returns a report's full start tick, given the latest tick before its packets. Its first delta is
-// then the allowed one that's nearest to zero.
+// Returns a report's full start tick, given the latest tick before its packets.
 fn start_of(ticks: [Int?], latest: Int, deltas: Bounds) -> i128 {
-  for arrival in ticks {
-    if arrival is some(tick) { return i128(tick) - max(deltas.low, min(0, deltas.high)) }
+  claim result
+    == if first_tick(ticks) is some(first) { first - first_delta(deltas) } else { latest }
+
+  for i, arrival in ticks {
+    invariant first_tick(ticks[..i]) is none
+
+    proof first_tick_stays(ticks, i + 1)
+    if arrival is some(tick) { return i128(tick) - first_delta(deltas) }
   }
 
   latest
 }
 
+// Returns the allowed delta that's nearest to zero.
+fn first_delta(deltas: Bounds) -> Int {
+  claim deltas.has(result)
+  claim every other: Int {
+    if deltas.has(other) { i128(result).abs() <= i128(other).abs() }
+  }
+
+  max(deltas.low, min(0, deltas.high))
+}
+
 // Returns the tick of the last of these packets that arrived, or else `earlier`.
 fn latest_of(ticks: [Int?], earlier: Int) -> Int {
+  claim result == last_tick(earlier, ticks)
+
   var latest = earlier
   for arrival in ticks { latest = arrival else latest }
   latest

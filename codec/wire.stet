@@ -68,6 +68,16 @@ pub spec fn bits_needed(draft: Draft, layout: Layout) -> Int {
     + draft.deltas.size * layout.delta.width()
 }
 
+// The size of any report that has this many runs and deltas.
+pub spec fn bytes_needed(run_count: Int, delta_count: Int, layout: Layout) -> Int {
+  bits = layout.first_sequence.width()
+    + layout.start_tick.width()
+    + layout.span.width()
+    + run_count * (1 + layout.run_length.width())
+    + delta_count * layout.delta.width()
+  (bits + 7) / 8
+}
+
 // ## When bytes deserve a refusal
 
 // Whether the refusal is true of these bits, and they break no rule before the one that it names.
@@ -136,6 +146,7 @@ spec fn breaks_runs(
 // Returns how many bytes a report takes, if it has this many runs and deltas.
 pub fn encoded_size(run_count: Size, delta_count: Size, layout: Layout) -> Int {
   proved require run_count <= max_span, delta_count <= max_span
+  claim result == bytes_needed(run_count, delta_count, layout)
 
   header = layout.first_sequence.width() + layout.start_tick.width() + layout.span.width()
   runs = run_count * (1 + layout.run_length.width())

@@ -3,7 +3,7 @@
 import ./bounds { Bounds }
 import ./draft { Draft, Layout }
 import ./refusal { Field, Refusal, in_range }
-import ./runs { statuses_in }
+import ./runs { are_longest, statuses_in }
 import ./timeline { Arrivals, gaps, names_overflow, statuses_of }
 
 pub const any_int = Bounds { low: Int.min_value(), high: Int.max_value() }
@@ -86,6 +86,16 @@ fn unwrapped(layout: Layout) -> Layout {
 
 // Returns one report of these arrivals, with its first sequence number and its start tick wrapped.
 pub fn summarize_wrapped(full: Arrivals, layout: Layout) -> Draft fails Refusal {
+  proved require every gap in gaps(full.start_tick, full.ticks) { layout.delta.has(gap) }
+  claim succeeds == layout.span.has(full.ticks.size)
+  claim if fails refusal { names_range(refusal, :span, full.ticks.size, layout.span) }
+  claim if succeeds { result.is_valid(layout) and result.span == full.ticks.size }
+  claim if succeeds {
+    tells(result, full.first_sequence, full.start_tick, full.ticks, layout)
+  }
+
+  claim if succeeds { are_longest(result.runs, layout.run_length.high) }
+
   var draft = timeline.summarize(full, unwrapped(layout))
   draft.first_sequence = layout.first_sequence.wrap(full.first_sequence)
   draft.start_tick = layout.start_tick.wrap(full.start_tick)

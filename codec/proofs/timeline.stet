@@ -2,7 +2,7 @@
 
 part of timeline
 
-proof fn one_gap_per_arrival(start: Int, ticks: [Int?]) {
+pub proof fn one_gap_per_arrival(start: Int, ticks: [Int?]) {
   claim gaps(start, ticks).size == statuses_of(ticks).count_of(true)
 
   if ticks.size > 0 {
