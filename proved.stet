@@ -4,9 +4,11 @@
 must be proved
 
 import ./arrivals { Arrivals, Bounds, Draft, Layout, Run }
+import ./codec/cutting { full_start, packets_covered }
 import ./codec/record
 import ./codec/timeline
 import ./codec/wire
+import ./codec/wrapping
 
 // ## For any bounds
 
@@ -34,6 +36,65 @@ pub proof fn arrivals_read_back(seen: Arrivals, layout: Layout) {
   spec bytes = wire.encode(timeline.summarize(seen, layout), layout)
 
   claim timeline.expand(wire.decode(bytes, layout), layout) == seen
+}
+
+// Every report has a packet, their spans add up to all of them, and none is longer than the limit.
+pub proof fn reports_keep_to_the_limit(seen: Arrivals, max_bytes: Int, layout: Layout) {
+  claim if cutting.summarize_all(seen, max_bytes, layout) returns drafts {
+    drafts.sum(draft => draft.span) == seen.ticks.size and every draft in drafts {
+      draft.span >= 1 and wire.encode(draft, layout).size <= max_bytes
+    }
+  }
+}
+
+// With bounds like README.md's, no arrivals are refused.
+pub proof fn any_arrivals_are_reported(seen: Arrivals, max_bytes: Int, layout: Layout) {
+  require layout.span.has(1), layout.delta.has(0), max_bytes >= wire.bytes_needed(1, 1, layout)
+  require seen.first_sequence + seen.ticks.size - 1 <= Int.max_value()
+  claim cutting.summarize_all(seen, max_bytes, layout) returns _
+
+  cutting.no_report_is_stopped(seen, max_bytes, layout)
+}
+
+spec fn is_under_half_a_cycle(distance: Int, bounds: Bounds) -> Bool {
+  2 * distance.abs() < bounds.high - bounds.low + 1
+}
+
+// Any one report tells the sender the truth about the packets that follow those of the reports
+// before it.
+pub proof fn any_report_reads_back(
+  seen: Arrivals,
+  max_bytes: Int,
+  index: Size,
+  sequence_hint: Int,
+  tick_hint: Int,
+  layout: Layout,
+) {
+  claim if cutting.summarize_all(seen, max_bytes, layout) returns drafts and index < drafts.size {
+    at = packets_covered(drafts[..index])
+    span = drafts[index].span
+    if is_under_half_a_cycle(seen.first_sequence + at - sequence_hint, layout.first_sequence)
+        and is_under_half_a_cycle(
+          full_start(seen, at, span, layout) - tick_hint,
+          layout.start_tick,
+        ) {
+      received = wire.decode(wire.encode(drafts[index], layout), layout)
+      told = wrapping.expand_near(received, sequence_hint, tick_hint, layout)
+      told.first_sequence == seen.first_sequence + at and told.ticks == seen.ticks[at..at + span]
+    }
+  } by {
+    if cutting.summarize_all(seen, max_bytes, layout) returns drafts and index < drafts.size {
+      cutting.report_is_nearest(
+        drafts[index],
+        packets_covered(drafts[..index]),
+        seen,
+        max_bytes,
+        sequence_hint,
+        tick_hint,
+        layout,
+      )
+    }
+  }
 }
 
 // ## For a declared record

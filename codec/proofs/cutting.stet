@@ -47,3 +47,44 @@ proof fn blame_next(
     }
   }
 }
+
+// Names the arrivals that a report stands for, so that `expand_near`'s claim can be used on them.
+pub proof fn report_is_nearest(
+  draft: Draft,
+  at: Int,
+  seen: Arrivals,
+  max_bytes: Int,
+  sequence_hint: Int,
+  tick_hint: Int,
+  layout: Layout,
+) {
+  require is_report_at(draft, at, seen, max_bytes, layout)
+
+  spec first_sequence = seen.first_sequence + at
+  spec start_tick = full_start(seen, at, draft.span, layout)
+
+  claim if layout.first_sequence.is_near(first_sequence, sequence_hint)
+      and layout.start_tick.is_near(start_tick, tick_hint) {
+    full = Arrivals { first_sequence, start_tick, ticks: seen.ticks[at..at + draft.span] }
+    wrapping.expand_near(draft, sequence_hint, tick_hint, layout) == full
+  }
+}
+
+// If a delta may be 0, a full start tick is one of the ticks that were given. If a span may be 1,
+// no report is too short.
+pub proof fn no_report_is_stopped(seen: Arrivals, max_bytes: Int, layout: Layout) {
+  require layout.span.has(1), layout.delta.has(0)
+  claim every refusal: Refusal, at: Int, span: Int {
+    if stops_report(refusal, at, span, seen, max_bytes, layout) { false }
+  } by {
+    ticks_were_given(seen.start_tick, seen.ticks[..at])
+    ticks_were_given(seen.start_tick, seen.ticks[at..at + span])
+  }
+}
+
+proof fn ticks_were_given(start: Int, ticks: [Int?]) {
+  claim last_tick(start, ticks) == start or ticks.has(last_tick(start, ticks))
+  claim first_tick(ticks) is none or ticks.has(first_tick(ticks))
+
+  if ticks.size > 0 { ticks_were_given(start, ticks[..ticks.size - 1]) }
+}
