@@ -77,7 +77,16 @@ pub fn summarize_all<Report: Owned + record of ReportField>(
     cutting.are_all_reports(result.map(report => to_draft(report)), seen, max_bytes, layout<Report>)
   }
 
-  cutting.summarize_all(seen, max_bytes, layout<Report>).map(draft => to_report<Report>(draft))
+  drafts = cutting.summarize_all(seen, max_bytes, layout<Report>)
+  spec all = drafts
+  var reports = List<Report>()
+  for i, draft in take drafts {
+    invariant reports.map(report => to_draft(report)) == all[..i]
+
+    reports.push(to_report<Report>(draft))
+  }
+
+  reports
 }
 
 // Returns the report that has these numbers, unless they break a rule. Use it if you work out the

@@ -167,7 +167,9 @@ pub fn summarize_all(seen: Arrivals, max_bytes: Int, layout: Layout) -> List<Dra
 
     span = longest_span(seen.ticks[at..], max_bytes, layout)
     proof blame_next(drafts, span, seen, max_bytes, layout)
-    drafts.push(report_at(seen, at, span, latest, max_bytes, layout))
+    draft = report_at(seen, at, span, latest, max_bytes, layout)
+    proof one_more_report(drafts, draft, seen, max_bytes, layout)
+    drafts.push(draft)
     proof last_tick_carries_over(seen.start_tick, seen.ticks, at, at + span)
     latest = latest_of(seen.ticks[at..at + span], latest)
     at += span
@@ -186,14 +188,17 @@ fn report_at(
   max_bytes: Int,
   layout: Layout,
 ) -> Draft fails Refusal {
-  proved require 0 <= at < seen.ticks.size,
-    is_longest_span(span, seen.ticks[at..], max_bytes, layout)
-  proved require latest == last_tick(seen.start_tick, seen.ticks[..at])
-  proved require sequences_fit(seen.first_sequence, seen.ticks.size),
-    bytes_needed(1, 1, layout) <= max_bytes
+  require 0 <= at, 1 <= span <= seen.ticks.size - at, seen.first_sequence <= Int.max_value() - at
+
+  // As a `proved require`, this would be proved again in each user's project, with an assumption.
+  spec is_next = is_longest_span(span, seen.ticks[at..], max_bytes, layout)
+    and latest == last_tick(seen.start_tick, seen.ticks[..at])
+    and sequences_fit(seen.first_sequence, seen.ticks.size)
+    and bytes_needed(1, 1, layout) <= max_bytes
+
   claim if succeeds { result.span == span and result.is_valid(layout) }
-  claim if succeeds { is_report_at(result, at, seen, max_bytes, layout) }
-  claim if fails refusal { stops_report(refusal, at, span, seen, max_bytes, layout) }
+  claim if is_next and succeeds { is_report_at(result, at, seen, max_bytes, layout) }
+  claim if is_next and fails refusal { stops_report(refusal, at, span, seen, max_bytes, layout) }
 
   ticks = seen.ticks[at..at + span]
   start_tick = in_range(start_of(ticks, latest, layout.delta), any_int, :start_tick)

@@ -86,9 +86,10 @@ fn unwrapped(layout: Layout) -> Layout {
 
 // Returns one report of these arrivals, with its first sequence number and its start tick wrapped.
 pub fn summarize_wrapped(full: Arrivals, layout: Layout) -> Draft fails Refusal {
-  proved require every gap in gaps(full.start_tick, full.ticks) { layout.delta.has(gap) }
-  claim succeeds == layout.span.has(full.ticks.size)
-  claim if fails refusal { names_range(refusal, :span, full.ticks.size, layout.span) }
+  spec gaps_fit = every gap in gaps(full.start_tick, full.ticks) { layout.delta.has(gap) }
+
+  claim succeeds == (gaps_fit and layout.span.has(full.ticks.size))
+  claim if gaps_fit and fails refusal { names_range(refusal, :span, full.ticks.size, layout.span) }
   claim if succeeds { result.is_valid(layout) and result.span == full.ticks.size }
   claim if succeeds {
     tells(result, full.first_sequence, full.start_tick, full.ticks, layout)

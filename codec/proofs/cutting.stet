@@ -31,6 +31,20 @@ proof fn last_tick_carries_over(start: Int, ticks: [Int?], from: Int, to: Int) {
   if from < to { last_tick_carries_over(start, ticks, from, to - 1) }
 }
 
+proof fn one_more_report(
+  earlier: [Draft],
+  next: Draft,
+  seen: Arrivals,
+  max_bytes: Int,
+  layout: Layout,
+) {
+  require are_first_reports(earlier, seen, max_bytes, layout)
+  require is_report_at(next, packets_covered(earlier), seen, max_bytes, layout)
+  claim are_first_reports(earlier + [next], seen, max_bytes, layout)
+
+  prove every i in 0..=earlier.size { (earlier + [next])[..i] == earlier[..i] }
+}
+
 // What stops the next report stops the whole call.
 proof fn blame_next(
   earlier: List<Draft>,
