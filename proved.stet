@@ -38,6 +38,13 @@ pub proof fn arrivals_read_back(seen: Arrivals, layout: Layout) {
   claim timeline.expand(wire.decode(bytes, layout), layout) == seen
 }
 
+// The cutting's claims measure a report by its counts. That's exact, so no report ends early.
+pub proof fn counts_give_the_size(draft: Draft, layout: Layout) {
+  require draft.is_valid(layout)
+  claim wire.encode(draft, layout).size
+    == wire.bytes_needed(draft.runs.size, draft.deltas.size, layout)
+}
+
 // Every report has a packet, their spans add up to all of them, and none is longer than the limit.
 pub proof fn reports_keep_to_the_limit(seen: Arrivals, max_bytes: Int, layout: Layout) {
   claim if cutting.summarize_all(seen, max_bytes, layout) returns drafts {
