@@ -24,6 +24,14 @@ fn reads_back(take ticks: List<Int?>, size: Int) -> Bool {
   bytes.size == size and arrivals.expand(arrivals.decode<Feedback>(bytes)) == seen
 }
 
+// The limit is just enough for every packet to have its own run.
+fn reads_back_in_full_numbers() -> Bool {
+  ticks = List.filled_by(longest, i => if i % 2 == 0 { some(-7) } else { none })
+  seen = Arrivals { first_sequence: 1 << 40, start_tick: -7, ticks }
+  [report] = arrivals.summarize_all<Feedback>(seen, 3 + 8 * longest) else return false
+  arrivals.expand_near(report, 1 << 40, -7) == seen
+}
+
 // `summarize` would join these runs, but a peer needn't. It's the most runs and deltas at once.
 fn expands_a_run_for_each_packet() -> Bool {
   runs = List.filled(longest, Run { is_received: true, length: 1 })
@@ -57,6 +65,7 @@ fn main() -> u8 {
       ),
     ),
     ("a run for each packet", expands_a_run_for_each_packet()),
+    ("full numbers", reads_back_in_full_numbers()),
     ("an endless run", refuses_an_endless_run()),
   ]
 
