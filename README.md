@@ -20,6 +20,30 @@ data Feedback {
 }
 
 fn main() {
+  report_on_any_arrivals()
+  report_within_bounds()
+}
+
+fn report_on_any_arrivals() {
+  // These numbers are too big for their fields, and the gap is too long for a delta.
+  ticks: List<Int?> = [50_331_640, none, 50_332_000]
+  seen = Arrivals { first_sequence: 131_070, start_tick: 50_331_000, ticks }
+
+  // The receiver sends two reports, each of at most 1,200 bytes.
+  for report in arrivals.summarize_all<Feedback>(seen, max_bytes: 1_200) {
+    bytes = arrivals.encode(report)
+
+    // The sender reads each by itself. The second prints "packet 131072 arrived at 50332000".
+    received = arrivals.decode<Feedback>(bytes)
+    told = arrivals.expand_near(received, sequence_hint: 131_100, tick_hint: 50_000_000)
+    for i, arrival in told.ticks {
+      outcome = if arrival is some(tick) { "arrived at {tick}" } else { "was lost" }
+      Console.print("packet {told.first_sequence + i} {outcome}")
+    }
+  }
+}
+
+fn report_within_bounds() {
   // Packets 700 to 704, of which two were lost. The receiver sends 13 bytes.
   ticks: List<Int?> = [5_000, 5_020, none, none, 5_080]
   seen = Arrivals { first_sequence: 700, start_tick: 5_000, ticks }
@@ -39,14 +63,31 @@ demo/main.stet is a longer program.
 
 | Call | What it does |
 |-|-|
-| `summarize<Feedback>(seen)` | Turns arrival times into your record. A stretch that's too long for one run becomes several. |
+| `summarize_all<Feedback>(seen, max_bytes)` | Turns any arrivals, in full numbers, into as many of your records as it takes. |
+| `expand_near(report, sequence_hint, tick_hint)` | Turns one of those back into arrival times, in full numbers. |
+| `summarize<Feedback>(seen)` | Turns arrival times that fit your bounds into one record. A stretch that's too long for one run becomes several. |
 | `from_draft<Feedback>(draft)` | Turns plain numbers into your record, if you work out the runs and deltas yourself. |
 | `encode(report)` | Returns the bytes. |
 | `decode<Feedback>(bytes)` | Returns the record. It fails with `Malformed` unless the bytes are one whole report. |
 | `expand(report)` | Turns your record back into arrival times. |
 | `layout_of<Feedback>()` | Returns each field's bounds, which have a `width()` in bits. |
 
-The first five fail with a `Refusal { field, rule }` if the report breaks a rule. Use `summarize` or `from_draft` for numbers that may be out of range, since Stet panics if you put one straight into a bounded field.
+All but the last fail with a `Refusal { field, rule }` if the report breaks a rule. Use `summarize_all`, `summarize` or `from_draft` for numbers that may be out of range, since Stet panics if you put one straight into a bounded field.
+
+## Reporting on any arrivals
+`summarize_all` takes any number of packets, whose sequence numbers and ticks needn't be within your bounds. It returns reports in order of sequence, and none if there are no packets. Its time grows in step with the number of packets.
+- A report ends only where the next packet would need a delta out of range, pass `span`'s upper bound, or make the encoding longer than `max_bytes`.
+- A report's first delta is the allowed one nearest to zero, and its full start tick is its first arrival's tick minus that delta. If none of its packets arrived, it's the tick of the nearest earlier one that did, or else the `start_tick` that you gave.
+- The first sequence number and the start tick are wrapped. A field's *cycle* is how many values it has, and a number is moved by whole cycles until it's in range.
+
+It fails with `LimitTooSmall { limit, least }` if a report of one packet that arrived wouldn't fit, whatever the arrivals. If a report would break `span`'s bounds, the whole call is refused, and no other cut is tried. So let `span` start at 0 or 1. Both calls also refuse a full sequence number or tick that an Int can't hold.
+
+### The sender's hints
+`expand_near` needs no other report, so feedback may be lost or reordered. It takes the first sequence number and the start tick that are nearest the hints and wrap to the report's, or the larger of two.
+
+**Each hint has to be less than half a cycle from the report's full number.** With the bounds above, that's at most 32,767 packets from its first sequence number, and 8,388,607 ticks from its start tick. A hint that's further off gives numbers that are wrong by whole cycles, with no error.
+- For `sequence_hint`, give the sequence number of the last packet that you sent.
+- For `tick_hint`, give your estimate of the receiver's clock. **If you don't know that clock,** give any number, such as 0, until a report tells you of an arrival. From then on, give the latest arrival tick that you've been told, plus the ticks that have passed since on your own clock. Every tick is then off by the same whole number of cycles, so the time between any two arrivals is exact. Don't keep giving 0, or the ticks will jump by a cycle each time that the field wraps around.
 
 ## Declaring a report
 The record has these five fields, in any order. Each number is an integer type with both bounds, from its `where`, the record's `where` or a small type such as `u16`. A missing bound, a condition that isn't a range, or a range with values that an Int can't hold stops the build.
@@ -55,15 +96,15 @@ Write each range with `<` or `<=`, and put commas between ranges. A bound can us
 
 | Field | What it holds |
 |-|-|
-| `first_sequence` | The sequence number of the first packet. The rest follow in order, and wrapping them is up to you. |
-| `start_tick` | The tick that the first delta is measured from, such as the first arrival's. If your clock outgrows the field, subtract the same amount from it and from each arrival. |
+| `first_sequence` | The sequence number of the first packet. The rest follow in order. `summarize_all` wraps it, and `summarize` leaves that to you. |
+| `start_tick` | The tick that the first delta is measured from, such as the first arrival's. `summarize_all` wraps it too. With `summarize`, if your clock outgrows the field, subtract the same amount from it and from each arrival. |
 | `span` | How many packets are covered. It can't be negative, and its upper bound is at most 1,048,576. |
 | `runs` | Each has `is_received` and a `length`, whose lower bound has to be 1. The lengths add up to `span`. |
 | `deltas` | One for each packet that arrived: the ticks since the previous one in sequence that did. Allow negative ones if packets can be reordered. |
 
-If a gap is too long for a delta, end the report before that packet, and begin another with a new `start_tick`.
+If a gap is too long for a delta, `summarize` refuses it, and `summarize_all` begins another report.
 
-A few bytes from a peer can make `decode` and `expand` use memory for as many packets as `span` allows, so keep its upper bound near what you need. One above 1,048,576 stops the build, and so a `u32` needs a bound of its own. At that limit, the largest reports were measured to take about 75 MB.
+A few bytes from a peer can make `decode`, `expand` and `expand_near` use memory for as many packets as `span` allows, so keep its upper bound near what you need. One above 1,048,576 stops the build, and so a `u32` needs a bound of its own. At that limit, the largest reports were measured to take about 75 MB.
 
 ## The format
     first_sequence, start_tick, span
@@ -79,11 +120,14 @@ The package reads your record's bounds, copies its numbers out, and gives them t
 - Arrivals that fit the bounds come back exactly after `summarize`, `encode`, `decode` and `expand`. A stretch is only split where a run is full.
 - A field's width is enough for its range, and one bit fewer wouldn't be. An encoding is those widths and a bit for each run, rounded up to a byte.
 - `decode` accepts only the encodings of valid reports, so their runs add up too.
-- What `decode` returns has no more runs or deltas than its span, and what `expand` returns has just that many packets.
-- `summarize`, `encode`, `decode` and `expand` always end, and no input makes one panic, short of running out of memory.
+- What `decode` returns has no more runs or deltas than its span, and what `expand` or `expand_near` returns has just that many packets.
+- `summarize`, `summarize_all`, `encode`, `decode`, `expand` and `expand_near` always end, and no input makes one panic, short of running out of memory.
 - A refusal from `summarize`, `from_draft`, `encode`, `decode` or `expand` names a field and a rule that it really broke, and no earlier field broke one. `expand` looks last for a tick that an Int can't hold, and names the first delta that leads to one.
+- `summarize_all` puts every packet in exactly one report, in order, and no report is empty or encodes to more than the limit. The cuts, start ticks and wrapping are as described above.
+- Any one of those reports, after `encode`, `decode` and `expand_near`, gives its packets' true sequence numbers, losses and ticks, if each hint is less than half a cycle away. With any hints, `expand_near` gives the nearest numbers, or the larger of two, if it gives any.
+- Those two calls refuse only for the reasons above, and what a refusal says is true. If your bounds allow a span of 1 and a delta of 0, `summarize_all` refuses nothing but too small a limit, or a sequence number past an Int.
 
-Reading the bounds and copying the numbers are proved for just one record, which is in proved.stet. Its bounds are read as declared, each field is copied to the right place, its reports and arrivals come back exactly, and each of the five calls ends without a panic.
+Reading the bounds and copying the numbers are proved for just one record, which is in proved.stet. Its bounds are read as declared, each field is copied to the right place, its reports and arrivals come back exactly, and each of the seven calls ends without a panic.
 
 To prove that your own record's reports come back exactly, make it `pub data` and add the lemma below. It covers the reports that are within the bounds that were read, and doesn't prove that those are the ones you declared. You can check them with `layout_of`.
 
@@ -98,6 +142,9 @@ pub proof fn reads_back(report: Feedback) {
 - Reading the bounds of other records, and copying their numbers. Combining a field's conditions is proved to lose none of them, but finding them all is only tested.
 - Which declarations stop the build.
 - That the largest reports fit in memory. test/largest.stet runs them, and the 75 MB was measured by hand.
+- That `summarize_all`'s time grows in step with the number of packets. test/many_packets.stet runs two million, but doesn't time them. Measured by hand, two million reports of one packet took about 0.4 s and 520 MB, and twice as many took twice that.
+- The advice for a sender that doesn't know the receiver's clock.
 - When `decode` fails with `Malformed`, and with which. It's compared with a plain reader, on good bytes and bad.
 - The wording of each message.
+- That the cuts in the proofs are the ones above. They're compared with a plain version that encodes a report again for every packet.
 - That the format in the proofs is the one above. It's compared with bits worked by hand, and with a plain encoder on generated bounds and arrivals.

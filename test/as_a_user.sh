@@ -23,6 +23,9 @@ sed -n '/^```stet$/,/^```$/p' "$package/README.md" \
   | sed -E '/^```/d; s/^(type|data) /pub &/' > src/main.stet
 
 stet run > said 2>&1 || give_up "the example didn't run"
+for line in "131070 arrived at 50331640" "131071 was lost" "131072 arrived at 50332000"; do
+  grep -qx "packet $line" said || give_up "the sender didn't learn that packet $line"
+done
 grep -qx "13 bytes, exact: true" said || give_up "the example's report didn't read back"
 grep -qxF "deltas[0] must be from -16 to 239, but is 800" said || give_up "the refusal is wrong"
 

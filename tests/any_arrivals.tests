@@ -123,3 +123,21 @@ test "a nearest sequence number that's past an Int is refused" {
     rule: :in_range(_, 9_223_372_036_854_775_808),
   }
 }
+
+test "a sender that follows README.md's advice on an unknown clock is always off by one amount" {
+  // The packets are a third of a cycle apart, and so a few lost reports make a long silence.
+  gap = (1 << 24) / 3
+  origin = each(-(1 << 40), 1 << 23, 987_654_321_000)
+  reports = reports_of(0, List.filled_by(12, i => some(origin + gap * i)))
+
+  var offsets = Set<Int>(), latest: (Int, Int)? = none
+  for i in [0, 1, 5, 6, 10, 11] {
+    now = gap * i + 500 * (i % 3)  // The sender's own clock, after a delay that varies.
+    tick_hint = if latest is some((known, heard_at)) { known + (now - heard_at) } else { 0 }
+    [some(tick)] = arrivals.expand_near(reports[i], 11, tick_hint).ticks else panic("one arrival")
+    offsets.add(tick - (origin + gap * i))
+    latest = (tick, now)
+  }
+
+  expect offsets.size == 1 and offsets.all(offset => offset % (1 << 24) == 0)
+}
