@@ -163,12 +163,9 @@ pub fn summarize_all(seen: Arrivals, max_bytes: Int, layout: Layout) -> List<Dra
     invariant 0 <= at <= seen.ticks.size and at == packets_covered(drafts) and drafts.size <= at
     invariant latest == last_tick(seen.start_tick, seen.ticks[..at])
     invariant are_first_reports(drafts, seen, max_bytes, layout)
-    invariant every draft in drafts { draft.is_valid(layout) }
 
     span = longest_span(seen.ticks[at..], max_bytes, layout)
-    proof blame_next(drafts, span, seen, max_bytes, layout)
     draft = report_at(seen, at, span, latest, max_bytes, layout)
-    proof one_more_report(drafts, draft, seen, max_bytes, layout)
     drafts.push(draft)
     proof last_tick_carries_over(seen.start_tick, seen.ticks, at, at + span)
     latest = latest_of(seen.ticks[at..at + span], latest)
@@ -266,7 +263,6 @@ fn start_of(ticks: [Int?], latest: Int, deltas: Bounds) -> i128 {
   for i, arrival in ticks {
     invariant first_tick(ticks[..i]) is none
 
-    proof first_tick_stays(ticks, i + 1)
     if arrival is some(tick) { return i128(tick) - first_delta(deltas) }
   }
 

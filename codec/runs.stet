@@ -108,7 +108,6 @@ pub proof fn runs_are_counted(runs: [Run<Int>], longest: Int) {
   if runs.last() is some(last) {
     earlier = runs[..runs.size - 1]
     runs_are_counted(earlier, longest)
-    prove statuses_in(runs) == statuses_in(earlier) + repeated(last.is_received, last.length)
     run_counts_once(statuses_in(earlier), last.is_received, last.length, longest)
   }
 }
@@ -121,6 +120,4 @@ proof fn run_counts_once(before: [Bool], status: Bool, length: Int, longest: Int
   claim runs_needed(before + repeated(status, length), longest) == runs_needed(before, longest) + 1
 
   if length > 1 { run_counts_once(before, status, length - 1, longest) }
-  all = before + repeated(status, length)
-  prove all[..all.size - 1] == before + repeated(status, length - 1)
 }

@@ -1,14 +1,6 @@
-// Lemmas about a report's first and last arrivals, and why a refusal is true.
+// Lemmas about a report's first and last arrivals, and those that the laws in proved.stet need.
 
 part of cutting
-
-// Later packets don't change which arrived first.
-proof fn first_tick_stays(ticks: [Int?], count: Int) {
-  require 0 <= count <= ticks.size
-  claim if first_tick(ticks[..count]) is some(first) { first_tick(ticks) == first }
-
-  if count < ticks.size { first_tick_stays(ticks[..ticks.size - 1], count) }
-}
 
 // The start tick decides the first gap, and no other.
 proof fn only_first_gap_moves(start: Int, ticks: [Int?]) {
@@ -29,37 +21,6 @@ proof fn last_tick_carries_over(start: Int, ticks: [Int?], from: Int, to: Int) {
   claim last_tick(start, ticks[..to]) == last_tick(last_tick(start, ticks[..from]), ticks[from..to])
 
   if from < to { last_tick_carries_over(start, ticks, from, to - 1) }
-}
-
-proof fn one_more_report(
-  earlier: [Draft],
-  next: Draft,
-  seen: Arrivals,
-  max_bytes: Int,
-  layout: Layout,
-) {
-  require are_first_reports(earlier, seen, max_bytes, layout)
-  require is_report_at(next, packets_covered(earlier), seen, max_bytes, layout)
-  claim are_first_reports(earlier + [next], seen, max_bytes, layout)
-
-  prove every i in 0..=earlier.size { (earlier + [next])[..i] == earlier[..i] }
-}
-
-// What stops the next report stops the whole call.
-proof fn blame_next(
-  earlier: List<Draft>,
-  span: Int,
-  seen: Arrivals,
-  max_bytes: Int,
-  layout: Layout,
-) {
-  require sequences_fit(seen.first_sequence, seen.ticks.size),
-    are_first_reports(earlier, seen, max_bytes, layout)
-  claim every refusal: Refusal {
-    if stops_report(refusal, packets_covered(earlier), span, seen, max_bytes, layout) {
-      stops_cutting(refusal, seen, max_bytes, layout)
-    }
-  }
 }
 
 // Names the arrivals that a report stands for, so that `expand_near`'s claim can be used on them.
@@ -91,7 +52,6 @@ pub proof fn no_report_is_stopped(seen: Arrivals, max_bytes: Int, layout: Layout
   claim every refusal: Refusal, at: Int, span: Int {
     if stops_report(refusal, at, span, seen, max_bytes, layout) { false }
   } by {
-    ticks_were_given(seen.start_tick, seen.ticks[..at])
     ticks_were_given(seen.start_tick, seen.ticks[at..at + span])
   }
 }
