@@ -1,7 +1,9 @@
 # Notes
 
 ## Open questions about the spec
-None.
+Datagrams take reports until the next would pass the limit, and are read until the bytes end. Under two odd kinds of bounds that would break a rule below, so the rule is kept. Are these the answers that you want?
+- **If a delta has one possible value,** it takes no bits, so 6 bytes can stand for 1,048,576 arrivals, and a peer's 1,200 bytes for 1.6 GB of deltas. To keep rule 6, a datagram has at most 1,048,576 such deltas. `encode_all` begins another before it would pass that, and `decode_all` refuses more with `TooManyArrivals`. Stopping the build for such bounds would be simpler, but would keep datagrams from those who only report losses.
+- **If the first three fields have one value each, and the span's is 0,** a report takes no bytes, so nothing could say how many share a datagram. To keep rule 9, each gets an empty datagram of its own. `decode_all` reads no bytes as that one report, and refuses any bytes, as `decode` does.
 
 ## Rules that must always hold
 1. I get back exactly the report that I encoded, for every report within my bounds.
@@ -9,9 +11,11 @@ None.
 3. Each field takes the fewest bits that can tell the values of its range apart.
 4. The runs of a report add up to the packets that it covers, and each packet that arrived has one delta.
 5. A report that breaks a rule gives me no bytes, and I'm told a field and a rule that it really broke.
-6. No bytes from the network can crash `decode`, `expand` or `expand_near`, make them hold more packets than my `span` allows, which is at most 1,048,576, or give me a report that breaks a rule.
+6. No bytes from the network can crash `decode`, `expand` or `expand_near`, make them hold more packets than my `span` allows, which is at most 1,048,576, or give me a report that breaks a rule. The same goes for `decode_all`, except that the span limits each report. In all, it returns no more runs and deltas than the datagram has bits, apart from at most 1,048,576 deltas that take none.
 7. Every packet that I hand to `summarize_all` is in exactly one report, and no report encodes to more than my limit.
 8. Any one of those reports gives the sender its packets' true sequence numbers, losses and ticks, if each hint is less than half a cycle from the report's full number.
+9. Reading my datagrams in order gives back exactly the reports that I handed to `encode_all`.
+10. No datagram is longer than my limit.
 
 ## Other rules
 - If a report breaks several rules, the refusal names the first that's found, going through the fields in the order that they're sent. The runs' lengths come before their sum, and the number of deltas before their values.
@@ -24,5 +28,7 @@ None.
 - `summarize_all` checks the limit, then every packet's sequence number, and then each report in order, its full start tick before its span.
 - If any packet's full sequence number won't fit an Int, the refusal names `first_sequence`, with the range that would leave room for them all. A full start tick that won't fit is refused as `start_tick`, with an Int's range.
 - `expand_near` checks the report's own rules before its full numbers. Only the full ticks have to fit an Int, so it may accept a report whose wrapped ticks `expand` would refuse, or the other way around.
-- The least limit is the size of one run and one delta after the first three fields, even if `span`'s bounds allow no report of one packet.
+- `summarize_all`'s least limit is the size of one run and one delta after the first three fields, even if `span`'s bounds allow no report of one packet.
 - If `span`'s upper bound is 0, `summarize_all` refuses any packets, as a span of 1.
+- `encode_all` checks every report's rules before the limit. With no reports, it accepts any limit, even a negative one.
+- `decode_all` checks each report and its padding before it counts that report's deltas or reads the next. A refusal doesn't say which report it's about.
