@@ -20,8 +20,9 @@ must only panic explicitly
 
 import ./codec/bounds
 import ./codec/cutting
+import ./codec/datagrams
 import ./codec/draft
-import ./codec/record { layout, to_draft, to_report }
+import ./codec/record { layout, to_draft, to_report, to_reports }
 import ./codec/refusal
 import ./codec/stream
 import ./codec/timeline
@@ -77,16 +78,7 @@ pub fn summarize_all<Report: Owned + record of ReportField>(
     cutting.are_all_reports(result.map(report => to_draft(report)), seen, max_bytes, layout<Report>)
   }
 
-  drafts = cutting.summarize_all(seen, max_bytes, layout<Report>)
-  spec all = drafts
-  var reports = List<Report>()
-  for i, draft in take drafts {
-    invariant reports.map(report => to_draft(report)) == all[..i]
-
-    reports.push(to_report<Report>(draft))
-  }
-
-  reports
+  to_reports<Report>(cutting.summarize_all(seen, max_bytes, layout<Report>))
 }
 
 // Returns the report that has these numbers, unless they break a rule. Use it if you work out the
@@ -132,6 +124,12 @@ pub fn decode<Report: Owned + record of ReportField>(bytes: [u8]) -> Report
   }
 
   to_report<Report>(wire.decode(bytes, layout<Report>))
+}
+
+// Returns a datagram's reports, in order. If one is damaged or cut short, they're all refused.
+pub fn decode_all<Report: Owned + record of ReportField>(datagram: [u8]) -> List<Report>
+    fails Refusal | Malformed {
+  to_reports<Report>(datagrams.decode_all(datagram, layout<Report>))
 }
 
 // Returns what the receiver saw. It refuses what `encode` does, and deltas that add up to a tick

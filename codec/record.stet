@@ -103,6 +103,20 @@ pub fn to_report<Report: record of ReportField>(draft: Draft) -> Report {
   Report { for part<F> => F.load(part.name, draft) } catch _ { outside_bounds() }
 }
 
+pub fn to_reports<Report: Owned + record of ReportField>(take drafts: List<Draft>) -> List<Report> {
+  proved require every draft in drafts { draft.is_within(layout<Report>) }
+  claim result.map(report => to_draft(report)) == old drafts
+
+  var reports = List<Report>()
+  for i, draft in take drafts {
+    invariant reports.map(report => to_draft(report)) == (old drafts)[..i]
+
+    reports.push(to_report<Report>(draft))
+  }
+
+  reports
+}
+
 fn to_number<T: Ranged>(number: Int) -> T { T.from_int(number) else outside_bounds() }
 
 fn outside_bounds() -> never {

@@ -238,6 +238,14 @@ pub fn decode(bytes: [u8], layout: Layout) -> Draft fails Refusal | Malformed {
 
   var reader = Reader.new(bytes)
   draft = read_report(edit reader, layout)
+  if reader.remaining() >= 8 { fail Malformed.trailing_bytes }
+  read_padding(edit reader)
+  draft
+}
+
+// Reads one report and the zeros after it, and leaves any bytes that follow.
+pub fn read_encoding(edit reader: Reader, layout: Layout) -> Draft fails Refusal | Malformed {
+  draft = read_report(edit reader, layout)
   read_padding(edit reader)
   draft
 }
@@ -431,11 +439,14 @@ fn read_deltas(edit reader: Reader, count: Int, bounds: Bounds) -> List<Int> {
   deltas
 }
 
+// Reads to the end of the byte.
 fn read_padding(edit reader: Reader) {
-  claim succeeds == is_padding((old reader).rest())
+  spec rest = (old reader).rest()
 
-  width = reader.remaining()
-  if width >= 8 { fail Malformed.trailing_bytes }
+  claim succeeds == is_padding(rest[..rest.size % 8])
+  claim if succeeds { reader.rest() == rest[rest.size % 8..] }
+
+  width = reader.remaining() % 8
   code = read_code(edit reader, width)
   proof only_zero_has_zero_bits(code, width)
   if code != 0 { fail Malformed.nonzero_padding }

@@ -1,0 +1,30 @@
+import ./bounds { Bounds }
+import ./samples { sample, small_layout }
+
+test "the first report that's damaged gives the refusal" {
+  good = wire.encode(sample(), small_layout)
+  bad_span: List<u8> = [0x00, 0xf0, 0x01]
+  bad_padding: List<u8> = [0x00, 0x00, 0x80]
+  expect decode_all(concat([good, bad_span, bad_padding]), small_layout) fails Refusal(refusal)
+    and "{refusal}" == "span must be from 0 to 20, but is 31"
+  expect decode_all(concat([good, bad_padding, bad_span]), small_layout) fails :nonzero_padding
+}
+
+test "a report that ends with its byte has no padding before the next" {
+  draft = Draft { ..sample(), span: 0, runs: [], deltas: [] }
+  layout = Layout { ..small_layout, span: Bounds { low: 0, high: 15 } }
+  expect decode_all([0xa5, 0x03, 0xa5, 0x03], layout) == [draft, draft]
+}
+
+// These bounds allow just one report, which takes no bytes.
+const zero = Bounds { low: 0, high: 0 }
+const empty_layout = Layout { ..small_layout, first_sequence: zero, start_tick: zero, span: zero }
+
+fn empty_report() -> Draft {
+  Draft { first_sequence: 0, start_tick: 0, span: 0, runs: [], deltas: [] }
+}
+
+test "a report of no bytes is read once, and nothing may follow it" {
+  expect decode_all([], empty_layout) == [empty_report()]
+  expect decode_all([0], empty_layout) fails :trailing_bytes
+}
