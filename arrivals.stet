@@ -10,8 +10,9 @@
 //       deltas: List<DeltaTicks>,
 //     }
 //
-// A receiver calls `summarize_all` and `encode`, and the sender calls `decode` and `expand_near`.
-// For one report whose numbers already fit their fields, there are `summarize` and `expand`.
+// A receiver calls `summarize_all` and `encode_all`, and the sender calls `decode_all` and
+// `expand_near`. For one report whose numbers already fit their fields, there are `summarize`,
+// `encode`, `decode` and `expand`.
 
 pub module
 
@@ -107,6 +108,16 @@ pub fn encode<Report: Owned + record of ReportField>(report: Report) -> List<u8>
   }
 
   wire.encode(to_draft(report), layout<Report>)
+}
+
+// Returns datagrams of at most `max_bytes`, each of which takes as many of the reports as it can,
+// in order. It refuses the first report that `encode` would, or else a limit that's too small for
+// the longest.
+pub fn encode_all<Report: Owned + record of ReportField>(
+  reports: [Report],
+  max_bytes: Int,
+) -> List<List<u8>> fails Refusal | LimitTooSmall {
+  datagrams.encode_all(reports.map(report => to_draft(report)), max_bytes, layout<Report>)
 }
 
 // Returns the report that was sent. The bytes have to be one whole report, and nothing more.

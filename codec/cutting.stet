@@ -10,7 +10,8 @@ import ./timeline { Arrivals, gaps, last_tick, one_gap_per_arrival, statuses_of 
 import ./wire { bytes_needed, encoded_size }
 import ./wrapping { any_int, names_range, room_for, sequences_fit, summarize_wrapped, tells }
 
-// A report of one packet that arrived takes `least` bytes, which is more than the limit.
+// The limit would have to be `least` bytes, for a report of one packet that arrived, or for the
+// longest of the reports that were handed over.
 pub data LimitTooSmall { limit: Int, least: Int }
 
 LimitTooSmall is Shown {

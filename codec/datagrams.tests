@@ -28,3 +28,9 @@ test "a report of no bytes is read once, and nothing may follow it" {
   expect decode_all([], empty_layout) == [empty_report()]
   expect decode_all([0], empty_layout) fails :trailing_bytes
 }
+
+test "reports of no bytes each have a datagram, so that they can be counted" {
+  drafts = List.filled(3, empty_report())
+  expect encode_all(drafts, each(0, 1_200), empty_layout) == List.filled(3, List<u8>())
+  expect encode_all(drafts, -1, empty_layout) fails LimitTooSmall { limit: -1, least: 0 }
+}
