@@ -40,6 +40,7 @@ pub type Malformed = wire.Malformed
 pub type Refusal = refusal.Refusal
 pub type Rule = refusal.Rule
 pub type Run<Length> = draft.Run<Length>
+pub type TooManyArrivals = datagrams.TooManyArrivals
 pub type Width = bounds.Width
 
 // The types that a report record's fields may have.
@@ -137,9 +138,11 @@ pub fn decode<Report: Owned + record of ReportField>(bytes: [u8]) -> Report
   to_report<Report>(wire.decode(bytes, layout<Report>))
 }
 
-// Returns a datagram's reports, in order. If one is damaged or cut short, they're all refused.
+// Returns a datagram's reports, in order. If one is damaged or cut short, they're all refused. So
+// are more than 1,048,576 arrivals whose deltas take no bits, which `encode_all` never sends at
+// once.
 pub fn decode_all<Report: Owned + record of ReportField>(datagram: [u8]) -> List<Report>
-    fails Refusal | Malformed {
+    fails Refusal | Malformed | TooManyArrivals {
   to_reports<Report>(datagrams.decode_all(datagram, layout<Report>))
 }
 

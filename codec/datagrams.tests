@@ -1,5 +1,5 @@
 import ./bounds { Bounds }
-import ./samples { sample, small_layout }
+import ./samples { lost, received, sample, small_layout }
 
 test "the first report that's damaged gives the refusal" {
   good = wire.encode(sample(), small_layout)
@@ -33,4 +33,36 @@ test "reports of no bytes each have a datagram, so that they can be counted" {
   drafts = List.filled(3, empty_report())
   expect encode_all(drafts, each(0, 1_200), empty_layout) == List.filled(3, List<u8>())
   expect encode_all(drafts, -1, empty_layout) fails LimitTooSmall { limit: -1, least: 0 }
+}
+
+const widest_layout = Layout {
+  ..empty_layout,
+  span: Bounds { low: 0, high: max_span },
+  run_length: Bounds { low: 1, high: max_span },
+  delta: zero,
+}
+
+fn all_received(span: Int) -> Draft {
+  Draft { ..empty_report(), span, runs: [received(span)], deltas: List.filled(span, 0) }
+}
+
+fn counts_read(datagrams: [List<u8>], layout: Layout) -> List<Int> {
+  datagrams.map(datagram => Int(decode_all(datagram, layout).size))
+}
+
+test "a datagram has at most a widest span of deltas that take no bits" {
+  outage = Draft { ..empty_report(), span: max_span, runs: [lost(max_span)] }
+  drafts = [all_received(max_span - 1), outage, all_received(1), all_received(1), all_received(1)]
+  datagrams = encode_all(drafts, 1_200, widest_layout)
+  expect counts_read(datagrams, widest_layout) == [3, 2]
+
+  one_more = datagrams[0] + wire.encode(all_received(1), widest_layout)
+  expect decode_all(one_more, widest_layout) fails TooManyArrivals(refusal)
+    and "{refusal}" == "the datagram has more than 1048576 arrivals"
+}
+
+test "deltas that take a bit are only limited by the bytes" {
+  layout = Layout { ..widest_layout, delta: Bounds { low: 0, high: 1 } }
+  datagrams = encode_all([all_received(max_span), all_received(1)], Int.max_value(), layout)
+  expect counts_read(datagrams, layout) == [2]
 }

@@ -52,6 +52,15 @@ fn refuses_an_endless_run() -> Bool {
   false
 }
 
+// Each of these reports is 11 bytes, and 8 MB once it's read. They'd all fit one UDP datagram.
+fn refuses_a_flood() -> Bool {
+  seen = Arrivals { first_sequence: 0, start_tick: 0, ticks: List.filled(longest, some(0)) }
+  bytes = arrivals.encode(arrivals.summarize<Feedback>(seen))
+  datagram = List.filled_by(5_955 * bytes.size, i => bytes[i % bytes.size])
+  _ = arrivals.decode_all<Feedback>(datagram) catch arrivals.TooManyArrivals(_) { return true }
+  false
+}
+
 fn main() -> u8 {
   // The span takes 21 bits, and each run 64.
   checks = [
@@ -67,6 +76,7 @@ fn main() -> u8 {
     ("a run for each packet", expands_a_run_for_each_packet()),
     ("full numbers", reads_back_in_full_numbers()),
     ("an endless run", refuses_an_endless_run()),
+    ("a flood of full spans", refuses_a_flood()),
   ]
 
   for (name, passed) in checks {
