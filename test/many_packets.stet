@@ -53,6 +53,20 @@ fn one_long_outage() -> List<Int?> {
   ticks
 }
 
+// Whether a report for each packet takes this many datagrams within the limit, which read back.
+fn shares_datagrams(max_bytes: Int, datagram_count: Int) -> Bool {
+  reports = reports_of(spaced(300), 1_200)
+  datagrams = arrivals.encode_all(reports, max_bytes)
+  var at = 0
+  for datagram in datagrams {
+    received = arrivals.decode_all<Feedback>(datagram)
+    if datagram.size > max_bytes or received != reports[at..at + received.size] { return false }
+    at += received.size
+  }
+
+  datagrams.size == datagram_count and at == packet_count
+}
+
 fn main() -> u8 {
   checks = [
     ("a long gap before each packet", reads_back(spaced(300), 1_200, packet_count)),
@@ -61,6 +75,9 @@ fn main() -> u8 {
     ("full spans", reads_back(spaced(20), 1_200, 2_000)),
     // Nine bytes hold one arrival, or two full runs of losses.
     ("one long outage", reads_back(one_long_outage(), 9, 7_815)),
+    ("a datagram for each report", shares_datagrams(9, packet_count)),
+    ("133 reports in each datagram", shares_datagrams(1_200, 15_038)),
+    ("every report in one datagram", shares_datagrams(Int.max_value(), 1)),
   ]
 
   for (name, passed) in checks {

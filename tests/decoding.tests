@@ -1,12 +1,14 @@
-// Compares `decode` with a plain reader of README.md's format, on good bytes and bad. Each has to
-// give the same report, or fail in just the same way.
+// Compares `decode` and `decode_all` with a plain reader of README.md's format, on good bytes and
+// bad. Each has to give the same reports, or fail in just the same way.
 
 import ../codec/bounds { Bounds }
+import ../codec/datagrams { TooManyArrivals }
 import ../codec/draft { Draft, Layout, Run }
 import ../codec/refusal { Field, Refusal }
+import ../codec/samples { sample, small_layout }
 import ../codec/wire { Malformed }
 
-type Outcome = accepted(Draft) | refused(Refusal) | malformed(Malformed)
+type Outcome = accepted(List<Draft>) | refused(Refusal) | malformed(Malformed)
 
 fn take_bit(edit bits: Deque<Bool>) -> Bool { bits.pop_front() else fail Malformed.truncated }
 
@@ -22,12 +24,16 @@ fn take_number(edit bits: Deque<Bool>, bounds: Bounds, field: Field) -> Int {
   Int(value)
 }
 
-fn plain_decode(bytes: [u8], layout: Layout) -> Draft {
+fn bits_of(bytes: [u8]) -> Deque<Bool> {
   var bits = Deque<Bool>()
   for byte in bytes {
     for i in 0..8 { bits.push_back((byte >> i) % 2 == 1) }
   }
 
+  bits
+}
+
+fn take_report(edit bits: Deque<Bool>, layout: Layout) -> Draft {
   first_sequence = take_number(edit bits, layout.first_sequence, :first_sequence)
   start_tick = take_number(edit bits, layout.start_tick, :start_tick)
   span = take_number(edit bits, layout.span, :span)
@@ -50,26 +56,52 @@ fn plain_decode(bytes: [u8], layout: Layout) -> Draft {
     }
   }
 
-  if bits.size >= 8 { fail Malformed.trailing_bytes }
-  if bits.any(bit => bit) { fail Malformed.nonzero_padding }
   Draft { first_sequence, start_tick, span, runs, deltas }
 }
 
-fn outcome_of(decode: fn() -> Draft fails Refusal | Malformed) -> Outcome {
-  draft = decode() catch failure {
-    return match failure {
-      Refusal(refusal) => :refused(refusal)
-      Malformed(problem) => :malformed(problem)
+fn plain_decode(bytes: [u8], layout: Layout) -> Draft {
+  var bits = bits_of(bytes)
+  draft = take_report(edit bits, layout)
+  if bits.size >= 8 { fail Malformed.trailing_bytes }
+  if bits.any(bit => bit) { fail Malformed.nonzero_padding }
+  draft
+}
+
+fn plain_decode_all(datagram: [u8], layout: Layout) -> List<Draft> {
+  var bits = bits_of(datagram), drafts = List<Draft>()
+  while drafts.is_empty() or bits.size > 0 {
+    // Only reports of no bytes can outnumber the bytes.
+    if drafts.size > datagram.size { fail Malformed.trailing_bytes }
+    drafts.push(take_report(edit bits, layout))
+    while bits.size % 8 != 0 {
+      if take_bit(edit bits) { fail Malformed.nonzero_padding }
     }
   }
 
-  :accepted(draft)
+  drafts
+}
+
+fn outcome_of(decode: fn() -> List<Draft> fails Refusal | Malformed | TooManyArrivals) -> Outcome {
+  drafts = decode() catch failure {
+    return match failure {
+      Refusal(refusal) => :refused(refusal)
+      Malformed(problem) => :malformed(problem)
+      TooManyArrivals(_) => panic("these tests' spans are too short for that")
+    }
+  }
+
+  :accepted(drafts)
+}
+
+fn expect_plain_datagram(bytes: [u8], layout: Layout) {
+  expect outcome_of(() => datagrams.decode_all(bytes, layout))
+    == outcome_of(() => plain_decode_all(bytes, layout))
 }
 
 // Returns what both readers made of the bytes.
 fn agreed_outcome(bytes: [u8], layout: Layout) -> Outcome {
-  outcome = outcome_of(() => wire.decode(bytes, layout))
-  expect outcome == outcome_of(() => plain_decode(bytes, layout))
+  outcome = outcome_of(() => [wire.decode(bytes, layout)])
+  expect outcome == outcome_of(() => [plain_decode(bytes, layout)])
   outcome
 }
 
@@ -124,4 +156,37 @@ test "any bytes, cut anywhere, end as they do for the plain reader, whatever the
   // A code of zeros is never out of range, so these let a reader get further.
   longer = bytes + List.filled(24, u8(0))
   for size in 0..=longer.size { _ = agreed_outcome(longer[..size], layout) }
+}
+
+test "a datagram with any one bit flipped ends as it does for the plain reader" {
+  drafts = [sample(), Draft { ..sample(), span: 0, runs: [], deltas: [] }, sample()]
+  [datagram] = datagrams.encode_all(drafts, 1_200, small_layout) else panic("they fit one")
+  for bit in 0..8 * datagram.size {
+    var flipped = copy datagram
+    flipped[bit / 8] ^= u8(1) << (bit % 8)
+    expect_plain_datagram(flipped, small_layout)
+  }
+}
+
+// The bounds are narrow, so that a few bytes are often several reports.
+type Few = Int where 0 <= it <= 4
+type ShortBytes = List<u8> where it.size <= 40
+
+test "any datagram, cut anywhere, ends as it does for the plain reader" (
+  highs: [Few; 5],
+  bytes: ShortBytes,
+) {
+  layout = Layout {
+    first_sequence: Bounds { low: 0, high: highs[0] },
+    start_tick: Bounds { low: 0, high: highs[1] },
+    span: Bounds { low: 0, high: highs[2] },
+    run_length: Bounds { low: 1, high: 1 + highs[3] },
+    delta: Bounds { low: 0, high: highs[4] },
+  }
+
+  // Clearing the high bits makes good padding likelier.
+  for mask in [u8(0xff), 0x1f, 0x05] {
+    masked = bytes.map(byte => byte & mask)
+    for size in 0..=masked.size { expect_plain_datagram(masked[..size], layout) }
+  }
 }

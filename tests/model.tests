@@ -4,6 +4,7 @@
 
 import ../codec/bounds { Bounds }
 import ../codec/cutting { LimitTooSmall }
+import ../codec/datagrams
 import ../codec/draft { Layout, max_span }
 import ../codec/refusal { Refusal }
 import ../codec/timeline { Arrivals }
@@ -258,5 +259,62 @@ test "every six packets that are lost, on time or late are cut as the plain vers
     }
 
     expect_plain_reports(Arrivals { first_sequence: -1, start_tick: 7, ticks }, max_bytes, layout)
+  }
+}
+
+// ## Several reports in one datagram
+
+fn plain_pack(encodings: [List<u8>], max_bytes: Int) -> List<List<u8>> {
+  var packed = List<List<u8>>()
+  for bytes in encodings {
+    if packed.last() is some(last) and bytes.size > 0 and last.size + bytes.size <= max_bytes {
+      packed[packed.size - 1].extend(bytes)
+    } else {
+      packed.push(bytes)
+    }
+  }
+
+  packed
+}
+
+test "any reports are packed as the plain version packs them, and read back" (
+  reports: List<List<Bool>>,
+  ranges: [(Small, Few); 3],
+  longest_span: Few,
+  longest_run: Few,
+) {
+  layout = Layout {
+    first_sequence: reaching(ranges[0]),
+    start_tick: reaching(ranges[1]),
+    span: Bounds { low: 0, high: longest_span },
+    run_length: Bounds { low: 1, high: 1 + longest_run },
+    delta: reaching(ranges[2]),
+  }
+
+  var pieces = List<Arrivals>()
+  for i, statuses in reports {
+    var ticks = List<Int?>(), now = layout.start_tick.low
+    for is_received in statuses.first_items(longest_span) {
+      if is_received { now += layout.delta.high }
+      ticks.push(if is_received { now } else { none })
+    }
+
+    first_sequence = i + plain_shift(i, layout.first_sequence)
+    pieces.push(Arrivals { first_sequence, start_tick: layout.start_tick.low, ticks })
+  }
+
+  drafts = pieces.map(piece => timeline.summarize(piece, layout))
+  encodings = pieces.map(piece => plain_encode(piece, layout))
+  for limit in -1..=30 {
+    if encodings.map(bytes => bytes.size).max() is some(least) and least > limit {
+      expect datagrams.encode_all(drafts, limit, layout) fails LimitTooSmall(refusal)
+        and refusal == LimitTooSmall { limit, least }
+      continue
+    }
+
+    sent = datagrams.encode_all(drafts, limit, layout)
+    expect sent == plain_pack(encodings, limit)
+    expect sent.all(datagram => datagram.size <= limit)
+    expect sent.flat_map(datagram => datagrams.decode_all(datagram, layout)) == drafts
   }
 }
