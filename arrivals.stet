@@ -143,6 +143,19 @@ pub fn decode<Report: Owned + record of ReportField>(bytes: [u8]) -> Report
 // once.
 pub fn decode_all<Report: Owned + record of ReportField>(datagram: [u8]) -> List<Report>
     fails Refusal | Malformed | TooManyArrivals {
+  claim never panics
+  claim terminates
+  claim if succeeds { is_datagram(datagram, result) }
+  claim every sent: List<Report> {
+    if is_datagram(datagram, sent) { succeeds and identical(result, sent) }
+  }
+
+  claim if fails Refusal(refused) {
+    datagrams.datagram_deserves(datagram, refused, layout<Report>)
+  }
+
+  claim if fails TooManyArrivals(_) { datagrams.has_too_many(datagram, layout<Report>) }
+
   to_reports<Report>(datagrams.decode_all(datagram, layout<Report>))
 }
 
@@ -206,6 +219,14 @@ pub spec fn is_encoding<Report: Owned + record of ReportField>(
   report: Report,
 ) -> Bool {
   stream.holds(bytes, wire.report_bits(to_draft(report), layout<Report>))
+}
+
+// Whether the bytes are a datagram of just these reports.
+pub spec fn is_datagram<Report: Owned + record of ReportField>(
+  bytes: [u8],
+  reports: [Report],
+) -> Bool {
+  datagrams.is_datagram(bytes, reports.map(report => to_draft(report)), layout<Report>)
 }
 
 // Whether these are the report's arrivals, in the full numbers that are nearest the hints.

@@ -178,3 +178,5 @@ pub fn receive_near(bytes: [u8], sequence_hint: Int, tick_hint: Int) -> Arrivals
 pub fn report_on_all(seen: Arrivals, max_bytes: Int) -> List<Feedback> {
   arrivals.summarize_all<Feedback>(seen, max_bytes)
 }
+
+pub fn receive_all(datagram: [u8]) -> List<Feedback> { arrivals.decode_all<Feedback>(datagram) }

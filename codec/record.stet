@@ -106,6 +106,9 @@ pub fn to_report<Report: record of ReportField>(draft: Draft) -> Report {
 pub fn to_reports<Report: Owned + record of ReportField>(take drafts: List<Draft>) -> List<Report> {
   proved require every draft in drafts { draft.is_within(layout<Report>) }
   claim result.map(report => to_draft(report)) == old drafts
+  claim every reports: List<Report> {
+    if reports.map(report => to_draft(report)) == old drafts { identical(result, reports) }
+  }
 
   var reports = List<Report>()
   for i, draft in take drafts {

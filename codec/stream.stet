@@ -39,6 +39,15 @@ pub spec fn holds(bytes: [u8], bits: [Int]) -> Bool {
   bits.is_prefix_of(byte_bits(bytes)) and is_padding(byte_bits(bytes)[bits.size..])
 }
 
+// The bits, and then zeros to the end of the byte.
+pub spec fn padded(bits: [Int]) -> List<Int> {
+  opaque
+
+  claim result.size % 8 == 0 and bits.is_prefix_of(result) and is_padding(result[bits.size..])
+
+  bits + range_list(0, (8 - bits.size % 8) % 8).map(_ => 0)
+}
+
 pub type Writer { output: low_bits.Writer }
 
 // The bits that have been written.

@@ -16,7 +16,7 @@ import ./draft { Draft, Layout, Run, arrivals_in, count_arrivals, max_span, pack
 import ./refusal { Field, Refusal, Rule, in_range }
 import ./stream {
   Reader, Writer, bits_determine_code, byte_bits, code_bits, holds, is_padding,
-  only_zero_has_zero_bits,
+  only_zero_has_zero_bits, padded,
 }
 
 // The bytes aren't one whole report. Spare bytes and padding that isn't zero are refused, since
@@ -59,6 +59,11 @@ pub spec fn report_bits(draft: Draft, layout: Layout) -> List<Int> {
     + deltas_bits(draft.deltas, layout.delta)
 }
 
+// All the bits of a report's bytes.
+pub spec fn encoding_bits(draft: Draft, layout: Layout) -> List<Int> {
+  padded(report_bits(draft, layout))
+}
+
 // The sum of the widths of a report's fields.
 pub spec fn bits_needed(draft: Draft, layout: Layout) -> Int {
   layout.first_sequence.width()
@@ -76,6 +81,11 @@ pub spec fn bytes_needed(run_count: Int, delta_count: Int, layout: Layout) -> In
     + run_count * (1 + layout.run_length.width())
     + delta_count * layout.delta.width()
   (bits + 7) / 8
+}
+
+// Whether the bounds allow just one report, which has no packets and so takes no bytes.
+pub spec fn takes_no_bytes(layout: Layout) -> Bool {
+  layout.first_sequence.width() == 0 and layout.start_tick.width() == 0 and layout.span.high == 0
 }
 
 // ## When bytes deserve a refusal
@@ -245,6 +255,20 @@ pub fn decode(bytes: [u8], layout: Layout) -> Draft fails Refusal | Malformed {
 
 // Reads one report and the zeros after it, and leaves any bytes that follow.
 pub fn read_encoding(edit reader: Reader, layout: Layout) -> Draft fails Refusal | Malformed {
+  spec bits = (old reader).rest()
+
+  claim if succeeds { result.is_valid(layout) and result.deltas.size <= max_span }
+  claim if succeeds and bits.size % 8 == 0 { bits == encoding_bits(result, layout) + reader.rest() }
+  claim every sent: Draft {
+    if bits.size % 8 == 0
+        and sent.is_valid(layout)
+        and encoding_bits(sent, layout).is_prefix_of(bits) {
+      succeeds and result == sent
+    }
+  }
+
+  claim if fails Refusal(refusal) { bits_deserve(bits, refusal, layout) }
+
   draft = read_report(edit reader, layout)
   read_padding(edit reader)
   draft
