@@ -118,6 +118,22 @@ pub fn encode_all<Report: Owned + record of ReportField>(
   reports: [Report],
   max_bytes: Int,
 ) -> List<List<u8>> fails Refusal | LimitTooSmall {
+  spec drafts = reports.map(report => to_draft(report))
+  spec are_valid = datagrams.are_valid(drafts, layout<Report>)
+
+  claim never panics
+  claim terminates
+  claim succeeds == (are_valid and datagrams.each_fits(drafts, max_bytes, layout<Report>))
+  claim (fails Refusal) == not are_valid
+  claim if fails Refusal(refused) { datagrams.reports_deserve(drafts, refused, layout<Report>) }
+  claim if fails LimitTooSmall(refused) {
+    refused.limit == max_bytes and datagrams.is_least_limit(refused.least, drafts, layout<Report>)
+  }
+
+  claim if succeeds {
+    datagrams.are_all_datagrams(result, drafts, max_bytes, layout<Report>)
+  }
+
   datagrams.encode_all(reports.map(report => to_draft(report)), max_bytes, layout<Report>)
 }
 

@@ -180,3 +180,7 @@ pub fn report_on_all(seen: Arrivals, max_bytes: Int) -> List<Feedback> {
 }
 
 pub fn receive_all(datagram: [u8]) -> List<Feedback> { arrivals.decode_all<Feedback>(datagram) }
+
+pub fn send_all(reports: [Feedback], max_bytes: Int) -> List<List<u8>> {
+  arrivals.encode_all(reports, max_bytes)
+}

@@ -5,8 +5,8 @@ part proofs/datagrams
 import ./cutting { LimitTooSmall }
 import ./draft { Draft, Layout, max_span }
 import ./refusal { Refusal }
-import ./stream { Reader, byte_bits }
-import ./wire { Malformed, bits_deserve, encoding_bits, takes_no_bytes }
+import ./stream { Reader, byte_bits, bytes_join, holds_padded }
+import ./wire { Malformed, bits_deserve, bytes_needed, encoding_bits, report_bits, takes_no_bytes }
 
 // A datagram has more than `max_span` deltas that take no bits. Each uses memory, and the bytes
 // don't limit their number, so a peer could otherwise use up all that there is.
@@ -48,6 +48,76 @@ pub spec fn is_datagram(bytes: [u8], drafts: [Draft], layout: Layout) -> Bool {
     and byte_bits(bytes) == joined_bits(drafts, layout)
 }
 
+// ## Where a datagram ends
+
+pub spec fn size_of(draft: Draft, layout: Layout) -> Int {
+  bytes_needed(draft.runs.size, draft.deltas.size, layout)
+}
+
+// Whether the datagram has the first `count` of these reports, and couldn't take the next.
+spec fn is_filled(
+  bytes: [u8],
+  count: Int,
+  drafts: [Draft],
+  max_bytes: Int,
+  layout: Layout,
+) -> Bool {
+  opaque
+
+  1 <= count <= drafts.size
+    and is_datagram(bytes, drafts[..count], layout)
+    and bytes.size <= max_bytes
+    and (count == drafts.size
+      or bytes.size + size_of(drafts[count], layout) > max_bytes
+      or not may_share(drafts[..=count], layout))
+}
+
+// Whether each datagram has its count of reports, from just where the one before it ends.
+pub spec fn are_first_datagrams(
+  datagrams: [List<u8>],
+  counts: [Int],
+  drafts: [Draft],
+  max_bytes: Int,
+  layout: Layout,
+) -> Bool {
+  counts.size == datagrams.size and every i, bytes in datagrams {
+    at = counts[..i].sum()
+    0 <= at <= drafts.size and is_filled(bytes, counts[i], drafts[at..], max_bytes, layout)
+  }
+}
+
+// Whether these datagrams have every report, in order.
+pub spec fn are_all_datagrams(
+  datagrams: [List<u8>],
+  drafts: [Draft],
+  max_bytes: Int,
+  layout: Layout,
+) -> Bool {
+  any counts: List<Int> {
+    are_first_datagrams(datagrams, counts, drafts, max_bytes, layout)
+      and counts.sum() == drafts.size
+  }
+}
+
+// ## When a call deserves a refusal
+
+// Whether the refusal is the one for the first report that breaks a rule.
+pub spec fn reports_deserve(drafts: [Draft], refusal: Refusal, layout: Layout) -> Bool {
+  any i in 0..drafts.size {
+    are_valid(drafts[..i], layout)
+      and not drafts[i].is_valid(layout)
+      and drafts[i].deserves_first(refusal, layout)
+  }
+}
+
+pub spec fn each_fits(drafts: [Draft], max_bytes: Int, layout: Layout) -> Bool {
+  every draft in drafts { size_of(draft, layout) <= max_bytes }
+}
+
+pub spec fn is_least_limit(least: Int, drafts: [Draft], layout: Layout) -> Bool {
+  each_fits(drafts, least, layout) and not each_fits(drafts, least - 1, layout)
+}
+
 // Whether the bytes start with these whole reports.
 spec fn starts_with_reports(bytes: [u8], drafts: [Draft], layout: Layout) -> Bool {
   are_valid(drafts, layout) and joined_bits(drafts, layout).is_prefix_of(byte_bits(bytes))
@@ -72,26 +142,60 @@ pub spec fn has_too_many(bytes: [u8], layout: Layout) -> Bool {
 
 pub fn encode_all(drafts: [Draft], max_bytes: Int, layout: Layout) -> List<List<u8>>
     fails Refusal | LimitTooSmall {
+  claim never panics
+  claim terminates
+  claim succeeds == (are_valid(drafts, layout) and each_fits(drafts, max_bytes, layout))
+  claim (fails Refusal) == not are_valid(drafts, layout)
+  claim if fails Refusal(refusal) { reports_deserve(drafts, refusal, layout) }
+  claim if fails LimitTooSmall(refusal) {
+    refusal.limit == max_bytes and is_least_limit(refusal.least, drafts, layout)
+  }
+
+  claim if succeeds { are_all_datagrams(result, drafts, max_bytes, layout) }
+
   encodings = encode_each(drafts, layout)
   if encodings.map(bytes => bytes.size).max() is some(least) and max_bytes < least {
     fail LimitTooSmall { limit: max_bytes, least }
   }
 
   var datagrams = List<List<u8>>(), at = 0
+  spec var counts = List<Int>()
   while at < drafts.size {
     decreases drafts.size - at
 
+    invariant 0 <= at <= drafts.size and at == counts.sum() and datagrams.size <= at
+    invariant are_first_datagrams(datagrams, counts, drafts, max_bytes, layout)
+
     (datagram, count) = fill(drafts[at..], encodings[at..], max_bytes, layout)
     datagrams.push(datagram)
+    spec counts = counts + [count]
     at += count
   }
 
   datagrams
 }
 
+spec fn are_encodings(encodings: [List<u8>], drafts: [Draft], layout: Layout) -> Bool {
+  encodings.size == drafts.size and every i, draft in drafts {
+    draft.is_valid(layout)
+      and byte_bits(encodings[i]) == encoding_bits(draft, layout)
+      and encodings[i].size == size_of(draft, layout)
+  }
+}
+
 fn encode_each(drafts: [Draft], layout: Layout) -> List<List<u8>> fails Refusal {
+  claim if succeeds { result.size == drafts.size }
+  claim if succeeds { are_encodings(result, drafts, layout) }
+  claim if fails refusal { reports_deserve(drafts, refusal, layout) }
+
   var encodings = List<List<u8>>()
-  for draft in drafts { encodings.push(wire.encode(draft, layout)) }
+  for i, draft in drafts {
+    invariant are_encodings(encodings, drafts[..i], layout)
+
+    encodings.push(wire.encode(draft, layout))
+    proof holds_padded(encodings[i], report_bits(draft, layout))
+  }
+
   encodings
 }
 
@@ -99,13 +203,28 @@ fn encode_each(drafts: [Draft], layout: Layout) -> List<List<u8>> fails Refusal 
 fn fill(drafts: [Draft], encodings: [List<u8>], max_bytes: Int, layout: Layout) -> (List<u8>, Int) {
   require drafts.size == encodings.size, drafts.size >= 1
 
+  spec is_ready = are_encodings(encodings, drafts, layout) and each_fits(drafts, max_bytes, layout)
+
+  // This is short, so that `stet add` can see that the packing ends.
+  claim 1 <= result.1 <= drafts.size
+  claim if is_ready { is_filled(result.0, result.1, drafts, max_bytes, layout) }
+
   var datagram = List<u8>(), free_count = 0
   for i, bytes in encodings {
+    invariant free_count == free_deltas_in(drafts[..i], layout)
+    invariant i <= 1 or free_count <= max_span
+    invariant if is_ready { byte_bits(datagram) == joined_bits(drafts[..i], layout) }
+    invariant if is_ready and i > 0 {
+      may_share(drafts[..i], layout) and datagram.size <= max_bytes
+    }
+
+    proof if is_ready { wire.sizes_of_a_report(drafts[i], layout) }
     free_count += free_deltas(drafts[i], layout)
 
     // A reader couldn't count reports of no bytes, so they don't share.
-    may_share = not bytes.is_empty() and free_count <= max_span
-    if i > 0 and (not may_share or datagram.size + bytes.size > max_bytes) { return (datagram, i) }
+    may_join = not bytes.is_empty() and free_count <= max_span
+    if i > 0 and (not may_join or datagram.size + bytes.size > max_bytes) { return (datagram, i) }
+    proof bytes_join(datagram, bytes)
     datagram.extend(bytes)
   }
 

@@ -24,6 +24,7 @@ proof fn next_run_comes_next(done: [Run<Int>], rest: [Int], bounds: Bounds) {
 
 pub proof fn sizes_of_a_report(draft: Draft, layout: Layout) {
   require draft.is_valid(layout)
+  claim draft.deltas.size <= max_span
   claim (encoding_bits(draft, layout).size == 0) == takes_no_bytes(layout)
   claim draft.runs.size + (if layout.delta.width() == 0 { 0 } else { draft.deltas.size })
     <= encoding_bits(draft, layout).size
