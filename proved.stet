@@ -5,6 +5,7 @@ must be proved
 
 import ./arrivals { Arrivals, Bounds, Draft, Layout, Run }
 import ./codec/cutting { full_start, packets_covered }
+import ./codec/datagrams { are_first_datagrams, are_valid, each_fits }
 import ./codec/record
 import ./codec/timeline
 import ./codec/wire
@@ -22,6 +23,17 @@ pub proof fn report_reads_back(draft: Draft, layout: Layout) {
 pub proof fn the_codec_returns(draft: Draft, bytes: [u8], layout: Layout) {
   claim wire.encode(draft, layout) returns _ or wire.encode(draft, layout) fails _
   claim wire.decode(bytes, layout) returns _ or wire.decode(bytes, layout) fails _
+}
+
+pub proof fn the_datagram_calls_return(
+  drafts: [Draft],
+  max_bytes: Int,
+  bytes: [u8],
+  layout: Layout,
+) {
+  claim datagrams.encode_all(drafts, max_bytes, layout) returns _
+    or datagrams.encode_all(drafts, max_bytes, layout) fails _
+  claim datagrams.decode_all(bytes, layout) returns _ or datagrams.decode_all(bytes, layout) fails _
 }
 
 pub proof fn the_timeline_returns(seen: Arrivals, draft: Draft, layout: Layout) {
@@ -104,6 +116,34 @@ pub proof fn any_report_reads_back(
   }
 }
 
+pub proof fn datagrams_keep_to_the_limit(drafts: [Draft], max_bytes: Int, layout: Layout) {
+  claim if datagrams.encode_all(drafts, max_bytes, layout) returns sent {
+    every datagram in sent { datagram.size <= max_bytes }
+  }
+}
+
+// Reading the datagrams in order gives back just the reports that were handed over. That takes a
+// loop, so this law is a function that's proved to return true.
+pub fn datagrams_read_back(drafts: [Draft], max_bytes: Int, layout: Layout) -> Bool {
+  claim if are_valid(drafts, layout) and each_fits(drafts, max_bytes, layout) {
+    succeeds and result
+  }
+
+  sent = datagrams.encode_all(drafts, max_bytes, layout)
+  var received = List<Draft>()
+  for i, datagram in sent {
+    invariant every counts: List<Int> {
+      if are_first_datagrams(sent, counts, drafts, max_bytes, layout) {
+        received.size == counts[..i].sum() and received.is_prefix_of(drafts)
+      }
+    }
+
+    received.append(datagrams.decode_all(datagram, layout))
+  }
+
+  received == drafts
+}
+
 // ## For a declared record
 // The code that reads a record's bounds and copies its fields can only be proved for a given
 // record. This one has a small integer type, a refined one, a distinct one and a record's `where`.
@@ -161,6 +201,35 @@ pub proof fn record_keeps_arrivals(seen: Arrivals) {
   claim arrivals.expand(arrivals.decode<Feedback>(bytes)) == seen
 }
 
+pub fn records_read_back(reports: [Feedback], max_bytes: Int) -> Bool {
+  spec drafts = reports.map(report => record.to_draft(report))
+  spec layout = arrivals.layout_of<Feedback>()
+
+  claim if are_valid(drafts, layout) and each_fits(drafts, max_bytes, layout) {
+    succeeds and result
+  }
+
+  sent = arrivals.encode_all(reports, max_bytes)
+  var received = List<Feedback>()
+  for i, datagram in sent {
+    invariant every counts: List<Int> {
+      if are_first_datagrams(sent, counts, drafts, max_bytes, layout) {
+        received.size == counts[..i].sum() and received.is_prefix_of(reports)
+      }
+    }
+
+    prove every counts: List<Int> {
+      if are_first_datagrams(sent, counts, drafts, max_bytes, layout) {
+        arrivals.is_datagram(datagram, reports[received.size..received.size + counts[i]])
+      }
+    }
+
+    received.append(arrivals.decode_all<Feedback>(datagram))
+  }
+
+  received == reports
+}
+
 // A generic function's claims are only proved for the types that code calls it with.
 
 pub fn send(seen: Arrivals) -> List<u8> { arrivals.encode(arrivals.summarize<Feedback>(seen)) }
@@ -177,10 +246,4 @@ pub fn receive_near(bytes: [u8], sequence_hint: Int, tick_hint: Int) -> Arrivals
 
 pub fn report_on_all(seen: Arrivals, max_bytes: Int) -> List<Feedback> {
   arrivals.summarize_all<Feedback>(seen, max_bytes)
-}
-
-pub fn receive_all(datagram: [u8]) -> List<Feedback> { arrivals.decode_all<Feedback>(datagram) }
-
-pub fn send_all(reports: [Feedback], max_bytes: Int) -> List<List<u8>> {
-  arrivals.encode_all(reports, max_bytes)
 }
