@@ -23,6 +23,7 @@ sed -n '/^```stet$/,/^```$/p' "$package/README.md" \
   | sed -E '/^```/d; s/^(type|data) /pub &/' > src/main.stet
 
 stet run > said 2>&1 || give_up "the example didn't run"
+grep -qx "a datagram of 19 bytes" said || give_up "the two reports didn't share a datagram"
 for line in "131070 arrived at 50331640" "131071 was lost" "131072 arrived at 50332000"; do
   grep -qx "packet $line" said || give_up "the sender didn't learn that packet $line"
 done
