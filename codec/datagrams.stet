@@ -5,8 +5,8 @@ part proofs/datagrams
 import ./cutting { LimitTooSmall }
 import ./draft { Draft, Layout, max_span }
 import ./refusal { Refusal }
-import ./stream { Reader, byte_bits, bytes_join, holds_padded }
-import ./wire { Malformed, bits_deserve, bytes_needed, encoding_bits, report_bits, takes_no_bytes }
+import ./stream { Reader, byte_bits, bytes_join }
+import ./wire { Malformed, bits_deserve, bytes_needed, encoding_bits, takes_no_bytes }
 
 // A datagram has more than `max_span` deltas that take no bits. Each uses memory, and the bytes
 // don't limit their number, so a peer could otherwise use up all that there is.
@@ -193,7 +193,6 @@ fn encode_each(drafts: [Draft], layout: Layout) -> List<List<u8>> fails Refusal 
     invariant are_encodings(encodings, drafts[..i], layout)
 
     encodings.push(wire.encode(draft, layout))
-    proof holds_padded(encodings[i], report_bits(draft, layout))
   }
 
   encodings
@@ -212,7 +211,6 @@ fn fill(drafts: [Draft], encodings: [List<u8>], max_bytes: Int, layout: Layout) 
   var datagram = List<u8>(), free_count = 0
   for i, bytes in encodings {
     invariant free_count == free_deltas_in(drafts[..i], layout)
-    invariant i <= 1 or free_count <= max_span
     invariant if is_ready { byte_bits(datagram) == joined_bits(drafts[..i], layout) }
     invariant if is_ready and i > 0 {
       may_share(drafts[..i], layout) and datagram.size <= max_bytes

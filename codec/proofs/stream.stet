@@ -36,11 +36,6 @@ pub proof fn bytes_join(first: [u8], second: [u8]) {
   claim byte_bits(first + second) == byte_bits(first) + byte_bits(second)
 }
 
-pub proof fn holds_padded(bytes: [u8], bits: [Int]) {
-  require holds(bytes, bits)
-  claim byte_bits(bytes) == padded(bits)
-}
-
 proof fn code_splits(code: Int, low_width: Int, high_width: Int) {
   require 0 <= code, 0 <= low_width, 0 <= high_width
   claim code_bits(code, low_width + high_width)
