@@ -22,3 +22,21 @@ Each of these is deliberate, and was seen by trying it. The owner has since deci
 - **A bound can't call a function,** even `Int.max_value()`, since `type_parts` gives no range for it.
 - **An out-of-range number that's put straight into the record panics,** as in `report.span = 1_300`. Only `summarize`, `from_draft` and `decode` refuse it by field and rule.
 - **A report that `encode` and `decode` accept can still be refused by `expand`,** if its deltas add up past an Int. That takes very wide bounds, or a `start_tick` near an Int's limit.
+
+## 2027-01-07, after the calls for any arrivals and for datagrams
+### What was tried
+- 2.4 million calls in a user's optimized build, against a model written from README.md, under about 260 drawn declarations with widths from 0 to 64 bits. They included limits at each edge, numbers at an Int's ends, tied hints, and datagrams that were cut, flipped, extended or random. Every answer and every message matched.
+- 57 more ways to declare a record. Each was read correctly or stopped the build.
+- One and two million packets through all four calls, for three records, five patterns of arrival and three limits. All read back, in at most 1.3 s, and time grew in step with size. Deltas of no bits were tried on each side of 1,048,576 arrivals.
+- README.md's advice for a sender that doesn't know the receiver's clock, with lost and reordered datagrams, and silences of over two cycles. All 2.4 million packets that were reported came out right.
+- README.md's example and lemma in a user's release, and their proof under each `must` line about proofs and panics. The lemma rightly failed once a mistake was put into the copying of its record's `u32`.
+
+### Bugs
+None was found.
+
+### For the owner to decide
+Each of these follows from what README.md says, and was seen by trying it. They use README.md's bounds unless they say otherwise. NOTES.md's two open questions also stand, and the package does what it says there.
+- **The suggested hints can be too far off, even if feedback comes at once.** They're measured from a report's start, but README.md suggests the last packet sent and the receiver's clock. Hand packets 0 to 39,999 to `summarize_all`, and give the hint 39,999: 8 of the 40 reports are wrong by 65,536, with no error. One report can do it too. If `start_tick` is a `u16`, 200 packets that arrive from tick 0 to 39,800 are read as starting at 65,536. Should the advice warn of that, or should a report end before half a cycle?
+- **Zeros after a datagram can read as losses.** Eight zero bytes are a valid report that packet 0 was lost. The ticket's 20-byte datagram with 1,176 zeros after it gives 149 reports, with no error. That would catch a transport that pads its datagrams, or a sender that passes its whole buffer. README.md doesn't mention padding.
+- **A datagram that's cut between two reports loses the rest, with no error.** The first 10 bytes of that datagram read as one report. Catching damage was settled as the transport's job, before reports shared a datagram.
+- **The span limits each report, and not a datagram.** If a span and a run may be 1,048,576, a peer's 1,199 bytes stand for 114 million lost packets. Expanding them one report at a time took 0.1 s, before the sender did anything with them.
