@@ -132,24 +132,40 @@ A datagram is one or more of those, back to back, with nothing added.
 A number is sent as its distance above its lower bound, lowest bit first, starting from the lowest bit of each byte. A field with one possible value takes no bits. There are no counts, no version and no checksum. So both ends need the same bounds. If they differ, or a bit is flipped, `decode` and `decode_all` may return wrong reports with no error.
 
 ## What's proved
-The package reads your record's bounds, copies its numbers out, and gives them to a codec. The codec is proved to do the following, for any bounds that you may declare:
-- Decoding an encoded report gives back exactly that report. Every report that's within the bounds, whose runs add up to its span and that has one delta for each arrival, is encoded. Any other is refused, and so gives no bytes.
+The package reads your record's bounds, copies its numbers out, and gives them to a codec. The rules below are proved of the codec, for any bounds that you may declare. Reading the bounds and copying the numbers are proved for just one record, as "Your own record" explains.
+
+### One report
+- Decoding an encoded report gives back exactly that report.
+- `encode` accepts every valid report, and refuses any other, which then gives no bytes. A report is *valid* if it's within the bounds, its runs add up to its span, and it has one delta for each arrival.
+- `decode` accepts only the encodings of valid reports.
 - Arrivals that fit the bounds come back exactly after `summarize`, `encode`, `decode` and `expand`. A stretch is only split where a run is full.
 - A field's width is enough for its range, and one bit fewer wouldn't be. An encoding is those widths and a bit for each run, rounded up to a byte.
-- `decode` accepts only the encodings of valid reports, so their runs add up too.
-- What `decode` returns has no more runs or deltas than its span, and what `expand` or `expand_near` returns has just that many packets.
+- A `Refusal` from `summarize`, `from_draft`, `encode`, `decode` or `expand` names the first field that broke a rule, and a rule that it really broke. If a valid report leads to a tick that an Int can't hold, `expand` names the first delta that does.
+
+### Any arrivals
+- `summarize_all` puts every packet in exactly one report, in order, and no report is empty or encodes to more than the limit. Each report takes as many packets as it can, and has the start tick and wrapping that "Reporting on any arrivals" describes.
+- Any one of those reports, after `encode`, `decode` and `expand_near`, gives its packets' true sequence numbers, losses and ticks, if each hint is less than half a cycle from the report's full number. That the suggested hints are so near isn't proved, and depends on your bounds and traffic.
+- `expand_near` gives the numbers nearest its hints, or the larger of two. It refuses only a report that isn't valid, or a full number that an Int can't hold.
+- `summarize_all` refuses only too small a limit, a report that would break `span`'s bounds, or a full number that an Int can't hold. If your bounds allow a span of 1 and a delta of 0, it never refuses a span or a tick.
+- What a refusal from either call says is true.
+
+### Datagrams
+- Reading `encode_all`'s datagrams in order gives back exactly the reports that it was given.
+- No datagram is longer than the limit. Each takes reports until the next won't fit, except under the two kinds of bounds that end one early.
+- `encode_all` refuses only the first report that breaks a rule, or else a limit that's too small for some report. What it says is true, and `least` is the smallest limit that would do.
+- `decode_all` accepts only the encodings of valid reports, back to back. A `Refusal` from it names a rule that a report in the datagram really broke. It fails with `TooManyArrivals` only if the datagram is over the limit on deltas that take no bits.
+
+### Crashes and sizes
 - `summarize`, `summarize_all`, `encode`, `encode_all`, `decode`, `decode_all`, `expand` and `expand_near` always end, and no input makes one panic, short of running out of memory.
-- A refusal from `summarize`, `from_draft`, `encode`, `decode` or `expand` names a field and a rule that it really broke, and no earlier field broke one. `expand` looks last for a tick that an Int can't hold, and names the first delta that leads to one.
-- `summarize_all` puts every packet in exactly one report, in order, and no report is empty or encodes to more than the limit. The cuts, start ticks and wrapping are as described above.
-- Any one of those reports, after `encode`, `decode` and `expand_near`, gives its packets' true sequence numbers, losses and ticks, if each hint is less than half a cycle away. With any hints, `expand_near` gives the nearest numbers, or the larger of two, if it gives any.
-- Those two calls refuse only for the reasons above, and what a refusal says is true. If your bounds allow a span of 1 and a delta of 0, `summarize_all` refuses nothing but too small a limit, or a sequence number past an Int.
-- Reading `encode_all`'s datagrams in order gives back exactly the reports that it was given. No datagram is longer than the limit, and each ends only as described above.
-- `encode_all` refuses only the first report that breaks a rule, or else a limit that a report passes by itself. What a refusal says is true, and no smaller limit than `least` would do.
-- `decode_all` accepts only valid reports' encodings, back to back. It returns no more runs and deltas than the datagram has bits, plus 1,048,576. Its `Refusal` is true of what follows some whole reports, and it only fails with `TooManyArrivals` if there are that many.
+- A decoded report has no more runs or deltas than its span, and `expand` and `expand_near` return just that many packets.
+- `decode_all` returns no more runs and deltas than the datagram has bits, plus a fixed allowance for deltas that take none.
 
-Reading the bounds and copying the numbers are proved for just one record, which is in proved.stet. Its bounds are read as declared, each field is copied to the right place, its reports and arrivals come back exactly, and each of the nine calls ends without a panic.
+Those sizes are of what a call returns. Nothing is proved about the memory that it uses on the way, or before it refuses a datagram.
 
-To prove that your own record's reports come back exactly, make it `pub data` and add the lemma below. It covers the reports that are within the bounds that were read, and doesn't prove that those are the ones you declared. You can check them with `layout_of`.
+### Your own record
+The one record that's proved is in proved.stet. Its bounds are read as declared, each field is copied to the right place, its reports and arrivals come back exactly, and every call on it ends without a panic.
+
+To prove that your own record's valid reports come back exactly from `encode` and `decode`, make it `pub data` and add the lemma below. It doesn't cover the other calls, such as `encode_all` and `decode_all`. Nor does it prove that the bounds that were read are the ones you declared, which you can check with `layout_of`.
 
 ```stet
 pub proof fn reads_back(report: Feedback) {
@@ -161,12 +177,11 @@ pub proof fn reads_back(report: Feedback) {
 ## What's only tested
 - Reading the bounds of other records, and copying their numbers. Combining a field's conditions is proved to lose none of them, but finding them all is only tested.
 - Which declarations stop the build.
-- That the largest reports fit in memory. test/largest.stet runs them, and the 75 MB was measured by hand.
+- That the largest reports fit in memory, and that `decode_all` refuses too many arrivals before they use it up. test/largest.stet runs both, and the 75 MB was measured by hand.
+- That the limit on a span, and on a datagram's deltas that take no bits, is 1,048,576. The proofs take that number from the code.
 - That `summarize_all`'s time grows in step with the number of packets. test/many_packets.stet runs two million, but doesn't time them. Measured by hand, two million reports of one packet took about 0.4 s and 520 MB, and twice as many took twice that.
 - That `encode_all`'s and `decode_all`'s time and memory grow in step with their input. test/many_packets.stet runs two million reports. Measured by hand, `encode_all` took about 0.3 s for them and `decode_all` 0.2 to 0.4 s, in a program that used under 600 MB, and twice as many took about twice that.
 - The advice for a sender that doesn't know the receiver's clock.
 - When `decode` or `decode_all` fails with `Malformed`, and with which, and that `decode_all`'s failure is for the first damaged report. They're compared with a plain reader, on good bytes and bad.
 - The wording of each message.
-- That the cuts in the proofs are the ones above. They're compared with a plain version that encodes a report again for every packet.
-- That the datagrams in the proofs are the ones above. They're compared with bytes from the requirements, and with a plain version on generated bounds and reports.
-- That the format in the proofs is the one above. It's compared with bits worked by hand, and with a plain encoder on generated bounds and arrivals.
+- That the proofs' own descriptions of the format, the cuts and the datagrams agree with this page. Each is compared with a separate, plain version, and the format and the datagrams also with bytes that were worked out by hand or given in the requirements.
