@@ -40,3 +40,31 @@ Each of these follows from what README.md says, and was seen by trying it. They 
 - **Zeros after a datagram can read as losses.** Eight zero bytes are a valid report that packet 0 was lost. The ticket's 20-byte datagram with 1,176 zeros after it gives 149 reports, with no error. That would catch a transport that pads its datagrams, or a sender that passes its whole buffer. README.md doesn't mention padding.
 - **A datagram that's cut between two reports loses the rest, with no error.** The first 10 bytes of that datagram read as one report. Catching damage was settled as the transport's job, before reports shared a datagram.
 - **The span limits each report, and not a datagram.** If a span and a run may be 1,048,576, a peer's 1,199 bytes stand for 114 million lost packets. Expanding them one report at a time took 0.1 s, before the sender did anything with them.
+
+## 2027-01-07, other targets, long runs and more declarations
+### What was tried
+This looked where the last review didn't, and didn't check "What's proved" again.
+- About 130 more declarations: bounds from typed, imported and computed constants, each operator, a field's own `where`, generic and private types, and refined records, runs and lists. No bound was misread. Those that should have been read and weren't are below.
+- One program as a development build, an optimized one and JavaScript, for 26 records with widths from 0 to 64 bits and numbers around 2^31, 2^53 and an Int's ends. Its 8,559 datagrams were read whole, flipped and cut, and all three printed the same.
+- A user's library around the four newer calls, built as JavaScript and as Wasm, and called from node. Both gave the ticket's 20-byte datagram. Up to 400,000 packets read back, and time grew in step with size.
+- 3.2 million rounds of sending, reading and refusing, in one loop, in 16 tasks and on several threads. Every round read back, and memory stayed under 15 MB.
+- The longest encoding, 16 MB with a run and a 64-bit delta for each of 1,048,576 packets. Reading and expanding it took 68 MB, which is within README.md's figure.
+- README.md's lemma under `must not panic` and `must terminate`, for records of `u64`s, of fields with no bits and of distinct 64-bit numbers. Also a user's generated tests, a report kept as JSON, and the package's own release.
+
+No wrong answer, and no panic in the package, was found.
+
+### Bugs
+Both stop the build, so neither can give wrong arrivals. To see one, put a line below in place of that type's in README.md's example. Stet accepts each type by itself, with the range that it has in README.md.
+1. **Some bounds that use only constants and arithmetic are refused.** README.md says "A bound can use numbers, constants and arithmetic, but can't call a function", so these should take 8, 10 and 24 bits:
+   - `type DeltaTicks = Int where -16 <= it < max_delta`, with `const max_delta = 60ms / 250us`. With `60_000 / 250`, it works.
+   - `type Span = Int where 1 <= it <= video.max_span`, with `data Profile { max_span: Int }` and `const video = Profile { max_span: 1_000 }`.
+   - `type Tick = Bits<24>`, with `type Bits<n> = Int where 0 <= it < 1 << n`.
+
+   Each gets "can't be read as a range. Compare one number with its bounds by `<` or `<=`, work those out without calling a function, and put commas between ranges." They already do all of that, so the developer can't tell what to change. The owner has only settled that a bound can't call a function.
+2. **Two of Stet's integer types are refused, even with bounds that fit an Int.** README.md asks only for "an integer type with both bounds", so these should take 24 bits:
+   - `type Tick = WideInt where 0 <= it < 1 << 24` gets "`start_tick` has the rule `true`, which can't be read as a range". The developer wrote no such rule. `WideInt` is the Int that Stet offers for numbers that go to JavaScript.
+   - `type Tick = i128 where 0 <= it < 1 << 24` gets "A report's fields are bounded integers, a List of Run, and a List of bounded integers", though it is one.
+
+### For the owner to decide
+The last review's four points, and NOTES.md's two open questions, still stand.
+- **A user's library can't pass the package's types to Python, Rust or Go.** An `export fn` that takes `Arrivals`, or returns a report, stops the build with `not-exportable`. So does one for Python that only passes on `summarize_all`'s and `encode_all`'s failures. The same functions build for C, JavaScript and Wasm. README.md only promises a Stet package. Should transports in those languages be able to use its types?
