@@ -116,6 +116,42 @@ pub proof fn any_report_reads_back(
   }
 }
 
+// The hints that README.md suggests give the truth, within the limits that it sets on a call. The
+// sender's estimate of the receiver's clock is off by `error`. The limit may count any allowed
+// delta, so it may count the one nearest to zero.
+pub proof fn suggested_hints_read_back(
+  seen: Arrivals,
+  max_bytes: Int,
+  index: Size,
+  last_sent: Int,
+  earliest: Int,
+  now: Int,
+  tick_hint: Int,
+  delta: Int,
+  layout: Layout,
+) {
+  spec packets_since = last_sent - (seen.first_sequence + seen.ticks.size - 1)
+  spec error = (tick_hint - now).abs()
+
+  require packets_since >= 0, cutting.are_between(seen, earliest, now), layout.delta.has(delta)
+  require layout.first_sequence.cycle() >= 2 * (seen.ticks.size + packets_since)
+  require layout.start_tick.cycle() > 2 * (now - earliest + error + delta.abs())
+
+  claim if cutting.summarize_all(seen, max_bytes, layout) returns drafts and index < drafts.size {
+    at = packets_covered(drafts[..index])
+    span = drafts[index].span
+    received = wire.decode(wire.encode(drafts[index], layout), layout)
+    told = wrapping.expand_near(received, last_sent, tick_hint, layout)
+    told.first_sequence == seen.first_sequence + at and told.ticks == seen.ticks[at..at + span]
+  } by {
+    if cutting.summarize_all(seen, max_bytes, layout) returns drafts and index < drafts.size {
+      at = packets_covered(drafts[..index])
+      cutting.start_is_between(drafts[index], at, seen, max_bytes, earliest, now, delta, layout)
+      any_report_reads_back(seen, max_bytes, index, last_sent, tick_hint, layout)
+    }
+  }
+}
+
 pub proof fn datagrams_keep_to_the_limit(drafts: [Draft], max_bytes: Int, layout: Layout) {
   claim if datagrams.encode_all(drafts, max_bytes, layout) returns sent {
     every datagram in sent { datagram.size <= max_bytes }

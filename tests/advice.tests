@@ -75,3 +75,109 @@ test "one report that covers half a cycle of ticks is misread, so it isn't allow
   expect told_of<Feedback<u16>>(seen, 199, tick_hint).map(part => part.start_tick) == [65_536]
   expect not allows_ticks(1 << 16, 39_800, 0, tick_hint - 39_800, 0)
 }
+
+// ## Any call, read at any time
+
+// Its cycles are 24 packets and 101 ticks, so that short calls reach the limits.
+data Small<Delta> {
+  first_sequence: Int,
+  start_tick: Int,
+  span: Int,
+  runs: List<Run<RunLength>>,
+  deltas: List<Delta>,
+} where 1 <= first_sequence <= 24, -50 <= start_tick <= 50, 1 <= span <= 3
+
+type AroundZero = Int where -4 <= it <= 9
+type AboveZero = Int where 5 <= it <= 20
+type BelowZero = Int where -20 <= it <= -5
+
+type Age = Int where 0 <= it <= 60
+type ClockError = Int where -20 <= it <= 20
+
+// One call to `summarize_all`. Each of its ticks is given as how long ago it was.
+data Call { first_sequence: i32, start: Age, ages: List<Age?> }
+
+fn Call.arrivals(self, now: Int) -> Arrivals {
+  ticks = @ages.map(arrival => arrival.map(age => now - age))
+  Arrivals { first_sequence: @first_sequence, start_tick: now - @start, ticks }
+}
+
+// Returns the ticks from its earliest to its latest, and how long ago the latest was.
+fn Call.extent(self) -> (Int, Int) {
+  var oldest = @start, newest = @start
+  for age in @ages.filter_map(age => age) {
+    oldest = max(oldest, age)
+    newest = min(newest, age)
+  }
+
+  (oldest - newest, newest)
+}
+
+fn read_ever_later<Report: Owned + record of ReportField>(
+  call: Call,
+  now: Int,
+  error: Int,
+  first_delta: Int,
+) {
+  seen = call.arrivals(now)
+  (ticks, ticks_since) = call.extent()
+  last_packet = seen.first_sequence + seen.ticks.size - 1
+
+  var at = 0, latest = seen.start_tick
+  for report in arrivals.summarize_all<Report>(seen, 1_200) {
+    covered = seen.ticks[at..at + arrivals.expand(report).ticks.size]
+    arrived = covered.filter_map(tick => tick)
+    start_tick = arrived.first().map(first => first - first_delta) else latest
+    for wait in 0..=60 {
+      told = arrivals.expand_near(report, last_packet + wait, now + wait + error)
+      if allows_packets(24, seen.ticks.size, wait) {
+        expect told.first_sequence == seen.first_sequence + at
+      }
+
+      if allows_ticks(101, ticks, ticks_since + wait, error, first_delta) {
+        expect told.start_tick == start_tick and told.ticks == covered
+      }
+    }
+
+    at += covered.size
+    latest = arrived.last() else latest
+  }
+}
+
+test "the suggested hints give the true numbers" (call: Call, now: i32, error: ClockError) {
+  read_ever_later<Small<AroundZero>>(call, now, error, 0)
+  read_ever_later<Small<AboveZero>>(call, now, error, 5)
+  read_ever_later<Small<BelowZero>>(call, now, error, -5)
+}
+
+// The sender reads a call's reports after a silence, in which its clock has gained or lost.
+data Reading { silence: u8, has_gained: Bool, call: Call }
+
+test "with an unknown clock, all arrivals are off by one amount" (
+  readings: List<Reading>,
+  origin: i32,
+  drift: ClockError,
+) {
+  var now = Int(origin), offsets = Set<Int>(), latest: (Int, Int)? = none
+  for Reading { silence, has_gained, call } in readings {
+    now += silence
+    (ticks, ticks_since) = call.extent()
+    if not allows_ticks(101, ticks, ticks_since, drift, 5) { continue }
+
+    seen = call.arrivals(now)
+    error = if has_gained { drift } else { -drift }
+    var at = 0
+    for report in arrivals.summarize_all<Small<AboveZero>>(seen, 1_200) {
+      tick_hint = if latest is some((known, heard_at)) { known + now - heard_at + error } else { 0 }
+      for i, arrival in arrivals.expand_near(report, 0, tick_hint).ticks {
+        tick = arrival else continue
+        offsets.add(tick - (seen.ticks[at + i] else panic("it arrived")))
+        if latest is not some((known, _)) or tick > known { latest = (tick, now) }
+      }
+
+      at += report.span
+    }
+  }
+
+  expect offsets.size <= 1 and offsets.all(offset => offset % 101 == 0)
+}

@@ -56,6 +56,33 @@ pub proof fn no_report_is_stopped(seen: Arrivals, max_bytes: Int, layout: Layout
   }
 }
 
+// Whether the start tick and every arrival are from `earliest` to `latest`.
+pub spec fn are_between(seen: Arrivals, earliest: Int, latest: Int) -> Bool {
+  earliest <= seen.start_tick <= latest and every arrival in seen.ticks {
+    if arrival is some(tick) { earliest <= tick <= latest }
+  }
+}
+
+// A report starts among the packets and the ticks that were given, but for its first delta.
+pub proof fn start_is_between(
+  draft: Draft,
+  at: Int,
+  seen: Arrivals,
+  max_bytes: Int,
+  earliest: Int,
+  latest: Int,
+  delta: Int,
+  layout: Layout,
+) {
+  require is_report_at(draft, at, seen, max_bytes, layout)
+  require are_between(seen, earliest, latest), layout.delta.has(delta)
+  claim 0 <= at < seen.ticks.size
+  claim earliest - delta.abs() <= full_start(seen, at, draft.span, layout) <= latest + delta.abs()
+
+  ticks_were_given(seen.start_tick, seen.ticks[..at])
+  ticks_were_given(seen.start_tick, seen.ticks[at..at + draft.span])
+}
+
 proof fn ticks_were_given(start: Int, ticks: [Int?]) {
   claim last_tick(start, ticks) == start or ticks.has(last_tick(start, ticks))
   claim first_tick(ticks) is none or ticks.has(first_tick(ticks))
