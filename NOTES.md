@@ -16,6 +16,7 @@ Datagrams take reports until the next would pass the limit, and are read until t
 8. Any one of those reports gives the sender its packets' true sequence numbers, losses and ticks, if each hint is less than half a cycle from the report's full number.
 9. Reading my datagrams in order gives back exactly the reports that I handed to `encode_all`.
 10. No datagram is longer than my limit.
+11. If I follow README.md's advice within the limits that it gives, the sender learns the true sequence numbers and ticks. If it doesn't know the receiver's clock, every arrival is off by the same whole number of cycles.
 
 ## Other rules
 - If a report breaks several rules, the refusal names the first that's found, going through the fields in the order that they're sent. The runs' lengths come before their sum, and the number of deltas before their values.

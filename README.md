@@ -36,6 +36,7 @@ fn report_on_any_arrivals() {
 
     // The sender reads it. The second report prints "packet 131072 arrived at 50332000".
     for report in arrivals.decode_all<Feedback>(datagram) {
+      // The hints have a limit, which "Choosing wide enough fields" gives.
       told = arrivals.expand_near(report, sequence_hint: 131_100, tick_hint: 50_000_000)
       for i, arrival in told.ticks {
         outcome = if arrival is some(tick) { "arrived at {tick}" } else { "was lost" }
@@ -91,7 +92,28 @@ It fails with `LimitTooSmall { limit, least }` if a report of one packet that ar
 
 **Each hint has to be less than half a cycle from the report's full number.** With the bounds above, that's at most 32,767 packets from its first sequence number, and 8,388,607 ticks from its start tick. A hint that's further off gives numbers that are wrong by whole cycles, with no error.
 - For `sequence_hint`, give the sequence number of the last packet that you sent.
-- For `tick_hint`, give your estimate of the receiver's clock. **If you don't know that clock,** give any number, such as 0, until a report tells you of an arrival. From then on, give the latest arrival tick that you've been told, plus the ticks that have passed since on your own clock. Every tick is then off by the same whole number of cycles, so the time between any two arrivals is exact. Don't keep giving 0, or the ticks will jump by a cycle each time that the field wraps around.
+- For `tick_hint`, give your estimate of the receiver's clock. **If you don't know that clock,** give any number, such as 0, until a report tells you of an arrival. From the very next report on, give the latest arrival tick that you've been told, plus the ticks that have passed on your own clock since you were told it. Every arrival's tick is then off by the same whole number of cycles, so the time between any two arrivals is exact. Don't keep giving 0, or the ticks will jump by a cycle each time that the field wraps around.
+
+**Those hints only work until half a cycle has passed since the report's start.** All of it counts: what that report covers, what later reports cover, and the wait until it's read. So one long call to `summarize_all` can pass the limit even if its reports are read at once, and nothing checks that for you.
+
+### Choosing wide enough fields
+Take the most that you report in one call, and the latest that one of its reports may be read. Then choose bounds that keep to both limits:
+
+    first_sequence's cycle >= 2 * (packets + packets_since)
+    start_tick's cycle > 2 * (ticks + ticks_since + error + first_delta)
+
+| Term | The most that this may be |
+|-|-|
+| `packets` | The packets in the call, whether they arrived or not. |
+| `packets_since` | The packets that are sent after the call's last one, until the report is read. |
+| `ticks` | The ticks from the call's earliest to its latest. The `start_tick` that you give counts as one, since a report of only losses may start there. So give a recent one. |
+| `ticks_since` | The ticks from that latest one until the report is read, including any outage. |
+| `error` | How far `tick_hint` is from the receiver's clock, either way. If you don't know that clock, it's how far the two clocks have drifted apart since you were told the arrival that your hint counts from. |
+| `first_delta` | How far a report's first delta is from zero, which is 0 if your deltas can be 0. |
+
+Say that you send 10,000 packets a second, a tick is 250 microseconds, and your estimate of the clock is within a second. To report a second's packets at once, and read them up to two seconds after the last was sent, you need cycles of at least 60,000 packets and over 32,000 ticks. That's 16 bits and 15.
+
+A `u16` allows at most 32,768 packets in a call, and only if no more are sent before its reports are read. Splitting a backlog into several calls doesn't help, since the later calls' packets count in `packets_since`. A report doesn't show how late it is, so your transport has to drop any that may be later than you allowed for.
 
 ## Sending reports in datagrams
 `encode_all` keeps the reports in the order given, and they needn't be neighbors in sequence. A datagram takes reports until the next one would make it longer than `max_bytes`. No reports give no datagrams.
@@ -144,7 +166,8 @@ The package reads your record's bounds, copies its numbers out, and gives them t
 
 ### Any arrivals
 - `summarize_all` puts every packet in exactly one report, in order, and no report is empty or encodes to more than the limit. Each report takes as many packets as it can, and has the start tick and wrapping that "Reporting on any arrivals" describes.
-- Any one of those reports, after `encode`, `decode` and `expand_near`, gives its packets' true sequence numbers, losses and ticks, if each hint is less than half a cycle from the report's full number. That the suggested hints are so near isn't proved, and depends on your bounds and traffic.
+- Any one of those reports, after `encode`, `decode` and `expand_near`, gives its packets' true sequence numbers, losses and ticks, if each hint is less than half a cycle from the report's full number.
+- The last packet sent and an estimate of the receiver's clock are such hints, within the limits in "Choosing wide enough fields". Keeping to those is up to you.
 - `expand_near` gives the numbers nearest its hints, or the larger of two. It refuses only a report that isn't valid, or a full number that an Int can't hold.
 - `summarize_all` refuses only too small a limit, a report that would break `span`'s bounds, or a full number that an Int can't hold. If your bounds allow a span of 1 and a delta of 0, it never refuses a span or a tick.
 - What a refusal from either call says is true.
@@ -181,7 +204,7 @@ pub proof fn reads_back(report: Feedback) {
 - That the limit on a span, and on a datagram's deltas that take no bits, is 1,048,576. The proofs take that number from the code.
 - That `summarize_all`'s time grows in step with the number of packets. test/many_packets.stet runs two million, but doesn't time them. Measured by hand, two million reports of one packet took about 0.4 s and 520 MB, and twice as many took twice that.
 - That `encode_all`'s and `decode_all`'s time and memory grow in step with their input. test/many_packets.stet runs two million reports. Measured by hand, `encode_all` took about 0.3 s for them and `decode_all` 0.2 to 0.4 s, in a program that used under 600 MB, and twice as many took about twice that.
-- The advice for a sender that doesn't know the receiver's clock.
+- The advice for a sender that doesn't know the receiver's clock, and its limit.
 - When `decode` or `decode_all` fails with `Malformed`, and with which, and that `decode_all`'s failure is for the first damaged report. They're compared with a plain reader, on good bytes and bad.
 - The wording of each message.
 - That the proofs' own descriptions of the format, the cuts and the datagrams agree with this page. Each is compared with a separate, plain version, and the format and the datagrams also with bytes that were worked out by hand or given in the requirements.

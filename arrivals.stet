@@ -194,8 +194,9 @@ pub fn expand<Report: Owned + record of ReportField>(report: Report) -> Arrivals
 
 // Returns a report's arrivals in full numbers. Its first sequence number and its start tick are the
 // ones nearest the hints that wrap to the report's, or the larger of two. So they're the true ones
-// if each hint is less than half a cycle away. It refuses what `encode` does, and a full sequence
-// number or tick that an Int can't hold.
+// if each hint is less than half a cycle from the report's start, and README.md says how wide the
+// fields have to be for that. It refuses what `encode` does, and a full sequence number or tick
+// that an Int can't hold.
 pub fn expand_near<Report: Owned + record of ReportField>(
   report: Report,
   sequence_hint: Int,
