@@ -1,6 +1,7 @@
 // Follows README.md's advice as a user would, within just the limits that it gives.
 
 import arrivals { Arrivals, ReportField, Run }
+import codec
 
 const readme: Str = embed "../README.md"
 
@@ -16,6 +17,8 @@ data Feedback<Start> {
   runs: List<Run<RunLength>>,
   deltas: List<DeltaTicks>,
 }
+
+// ## Hints
 
 // A user can't be held to a limit that README.md doesn't give.
 fn is_allowed(limit: Str, is_kept: Bool) -> Bool { is_kept or not readme.contains(limit) }
@@ -76,7 +79,7 @@ test "one report that covers half a cycle of ticks is misread, so it isn't allow
   expect not allows_ticks(1 << 16, 39_800, 0, tick_hint - 39_800, 0)
 }
 
-// ## Any call, read at any time
+// ## Hints for any call, read at any time
 
 // Its cycles are 24 packets and 101 ticks, so that short calls reach the limits.
 data Small<Delta> {
@@ -180,4 +183,18 @@ test "with an unknown clock, all arrivals are off by one amount" (
   }
 
   expect offsets.size <= 1 and offsets.all(offset => offset % 101 == 0)
+}
+
+// ## Padding
+
+// Reads a datagram that came with more bytes after it. A user only cuts those off if they're told
+// to.
+fn read_from(buffer: [u8], sent_size: Int) -> List<Feedback<Tick>> {
+  is_warned = readme.contains("**Remove any padding first.**")
+  arrivals.decode_all<Feedback<Tick>>(if is_warned { buffer[..sent_size] } else { buffer })
+}
+
+test "a padded datagram tells of no false losses" {
+  datagram = codec.from_hex("840328230001040040008603482600010c409000") else panic("it's hex")
+  expect read_from(datagram + List.filled(1_176, u8(0)), datagram.size).size == 2
 }

@@ -52,6 +52,14 @@ test "each report's padding has to be zeros" {
   expect refusal_of(datagram) == "the bits after the report aren't zeros"
 }
 
+fn padded(zeros: Size) -> List<u8> { their_datagram() + List.filled(zeros, u8(0)) }
+
+test "zeros after a datagram are read as reports too" {
+  expect refusal_of(padded(7)) == "the bytes end before the report does"
+  expect arrivals.decode_all<Feedback>(padded(8)) == two_reports() + reports_of(0, [none], 1_200)
+  expect arrivals.decode_all<Feedback>(padded(1_176)).size == 149
+}
+
 test "decode still takes just one report" {
   expect arrivals.decode<Feedback>(their_datagram()) fails arrivals.Malformed(problem)
     and "{problem}" == "there are more bytes after the report"
