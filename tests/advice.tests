@@ -198,3 +198,21 @@ test "a padded datagram tells of no false losses" {
   datagram = codec.from_hex("840328230001040040008603482600010c409000") else panic("it's hex")
   expect read_from(datagram + List.filled(1_176, u8(0)), datagram.size).size == 2
 }
+
+// A buffer that's used again still holds the end of a longer datagram.
+test "whatever follows a datagram, the sender reads just what was sent" (
+  call: Call,
+  earlier: Call,
+  other_bytes: List<u8>,
+) {
+  reports = arrivals.summarize_all<Feedback<Tick>>(call.arrivals(0), 40)
+  stale = arrivals.encode_all(arrivals.summarize_all<Feedback<Tick>>(earlier.arrivals(0), 40), 40)
+  rest = each(stale.join([]), List.filled(other_bytes.size, u8(0)), other_bytes)
+
+  var received = List<Feedback<Tick>>()
+  for datagram in arrivals.encode_all(reports, 40) {
+    received.append(read_from(datagram + rest, datagram.size))
+  }
+
+  expect received == reports
+}
