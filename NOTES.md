@@ -1,9 +1,7 @@
 # Notes
 
 ## Open questions about the spec
-Datagrams take reports until the next would pass the limit, and are read until the bytes end. Under two odd kinds of bounds that would break a rule below, so the rule is kept. Are these the answers that you want?
-- **If a delta has one possible value,** it takes no bits, so 6 bytes can stand for 1,048,576 arrivals, and a peer's 1,200 bytes for 1.6 GB of deltas. To keep rule 6, a datagram has at most 1,048,576 such deltas. `encode_all` begins another before it would pass that, and `decode_all` refuses more with `TooManyArrivals`. Stopping the build for such bounds would be simpler, but would keep datagrams from those who only report losses.
-- **If the first three fields have one value each, and the span's is 0,** a report takes no bytes, so nothing could say how many share a datagram. To keep rule 9, each gets an empty datagram of its own. `decode_all` reads no bytes as that one report, and refuses any bytes, as `decode` does.
+None.
 
 ## Rules that must always hold
 1. I get back exactly the report that I encoded, for every report within my bounds.
