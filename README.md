@@ -34,7 +34,8 @@ fn report_on_any_arrivals() {
   for datagram in arrivals.encode_all(reports, max_bytes: 1_200) {
     Console.print("a datagram of {datagram.size} bytes")
 
-    // The sender reads it. The second report prints "packet 131072 arrived at 50332000".
+    // The sender reads just those bytes, since any padding could read as false reports.
+    // The second report prints "packet 131072 arrived at 50332000".
     for report in arrivals.decode_all<Feedback>(datagram) {
       // The hints have a limit, which "Choosing wide enough fields" gives.
       told = arrivals.expand_near(report, sequence_hint: 131_100, tick_hint: 50_000_000)
@@ -68,7 +69,7 @@ demo/main.stet is a longer program.
 |-|-|
 | `summarize_all<Feedback>(seen, max_bytes)` | Turns any arrivals, in full numbers, into as many of your records as it takes. |
 | `encode_all(reports, max_bytes)` | Returns datagrams, each with as many of the reports as fit. |
-| `decode_all<Feedback>(datagram)` | Returns one datagram's reports. It fails with `Malformed` unless the bytes are whole reports. |
+| `decode_all<Feedback>(datagram)` | Returns one datagram's reports, once you've removed any padding. It fails with `Malformed` unless the bytes are whole reports. |
 | `expand_near(report, sequence_hint, tick_hint)` | Turns one of those reports back into arrival times, in full numbers. |
 | `summarize<Feedback>(seen)` | Turns arrival times that fit your bounds into one record. A stretch that's too long for one run becomes several. |
 | `from_draft<Feedback>(draft)` | Turns plain numbers into your record, if you work out the runs and deltas yourself. |
@@ -121,6 +122,8 @@ A `u16` allows at most 32,768 packets in a call, and only if no more are sent be
 It refuses the first report that breaks a rule, as `encode` does. Otherwise, if a report is too long by itself, it fails with `LimitTooSmall { limit, least }`, where `least` is the longest report's size. That can't happen if you gave `summarize_all` the same limit.
 
 `decode_all` reads reports until the bytes end, and expects at least one. If any is damaged or cut short, it refuses the whole datagram, in `decode`'s words for the first such report. A datagram that's cut just between two reports reads as the ones before the cut.
+
+**Remove any padding first.** Every byte that you hand to `decode_all` is read as reports. So padding, or a buffer's unused end, can read as false reports, with no error. With the bounds above, every eight zero bytes say that packet 0 was lost. Hand over just as many bytes as `encode_all` gave. If your transport pads, it has to carry that length too. Don't find it by stripping zeros, since a real report can end in them.
 
 Two kinds of bounds end a datagram early:
 - **If a delta has just one possible value,** it takes no bits, and a few bytes could use up the sender's memory. So a datagram then has at most 1,048,576 arrivals. `encode_all` begins another before it would pass that, and `decode_all` refuses more with `TooManyArrivals`.

@@ -156,7 +156,8 @@ pub fn decode<Report: Owned + record of ReportField>(bytes: [u8]) -> Report
 
 // Returns a datagram's reports, in order. If one is damaged or cut short, they're all refused. So
 // are more than 1,048,576 arrivals whose deltas take no bits, which `encode_all` never sends at
-// once.
+// once. Every byte is read as reports, so remove any padding or a buffer's unused end first, or it
+// may read as false ones.
 pub fn decode_all<Report: Owned + record of ReportField>(datagram: [u8]) -> List<Report>
     fails Refusal | Malformed | TooManyArrivals {
   claim never panics
