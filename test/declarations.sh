@@ -1,0 +1,90 @@
+#!/bin/sh
+# Builds declarations in a user's project, to see which take their bits and what the rest are told.
+set -eu
+
+package=$(pwd)
+project=$(mktemp -d)
+trap 'rm -rf "$project"' EXIT
+cd "$project"
+
+# Says what went wrong, with all that the last command printed.
+give_up() {
+  echo "$1" >&2
+  cat said >&2
+  exit 1
+}
+
+stet new . tool empty > said 2>&1 || give_up "couldn't make a project"
+stet add "$package" media/arrivals > said 2>&1 || give_up "couldn't add the package"
+
+# This has README.md's bounds. It sends the small report, and then a packet that's too late.
+cat > program <<'END'
+import codec
+import media/arrivals { Arrivals, Run }
+
+type Sequence = u16
+type Tick = Int where 0 <= it < 1 << 24
+type Span = Int where 1 <= it <= 1_000
+type RunLength = Int where 1 <= it <= 128
+type DeltaTicks = Int where -16 <= it <= 239
+type Runs = List<Run<RunLength>>
+type Deltas = List<DeltaTicks>
+
+data Feedback { first_sequence: Sequence, start_tick: Tick, span: Span, runs: Runs, deltas: Deltas }
+
+fn main() {
+  ticks: List<Int?> = [5_000, 5_020, none, none, 5_080]
+  seen = Arrivals { first_sequence: 700, start_tick: 5_000, ticks }
+  bytes = arrivals.encode(arrivals.summarize<Feedback>(seen))
+  told = arrivals.expand(arrivals.decode<Feedback>(bytes))
+  Console.print("{codec.hex(bytes)}, exact: {told == seen}")
+
+  late = Arrivals { ..seen, ticks: [5_800] }
+  _ = arrivals.summarize<Feedback>(late) catch refusal { Console.print("{refusal}") }
+}
+END
+
+# Runs the program with these declarations, each in place of any that has its name.
+run_with() {
+  cp program src/main.stet
+  for declaration in "$@"; do
+    name=$(echo "$declaration" | cut -d ' ' -f 2)
+    sed -i.before -E "/^(type|data) $name /d" src/main.stet
+    echo "$declaration" >> src/main.stet
+  done
+
+  stet run > said 2>&1
+}
+
+takes_its_bits() {
+  run_with "$@" || give_up "the build stopped for: $*"
+  grep -qx "bc02881300040c080440903001, exact: true" said || give_up "the bytes are wrong for: $*"
+  grep -qxF "deltas[0] must be from -16 to 239, but is 800" said || give_up "no refusal for: $*"
+}
+
+is_told() {
+  reason=$1
+  shift
+  if run_with "$@"; then give_up "the build didn't stop for: $*"; fi
+  grep -qF "$reason" said || give_up "the reason isn't \"$reason\" for: $*"
+}
+
+# Each of these bounds is told to write out its value, and then takes its bits.
+advice="such as a duration, a field or a type parameter, replace the whole bound with its value"
+
+deltas="type DeltaTicks = Int where -16 <= it < max_delta"
+is_told "$advice" "$deltas" "const max_delta = 60ms / 250us"
+takes_its_bits "type DeltaTicks = Int where -16 <= it < 240"
+takes_its_bits "$deltas" "const max_delta = 60_000 / 250"
+
+profile="data Profile { max_span: Int }"
+video="const video = Profile { max_span: 1_000 }"
+span="type Span = Int where 1 <= it <= most"
+is_told "$advice" "type Span = Int where 1 <= it <= video.max_span" "$profile" "$video"
+is_told "$advice" "$span" "const most = video.max_span" "$profile" "$video"
+takes_its_bits "type Span = Int where 1 <= it <= 1_000"
+takes_its_bits "$span" "const most = 1_000" "$profile" "const video = Profile { max_span: most }"
+
+is_told "$advice" "type Tick = Bits<24>" "type Bits<n> = Int where 0 <= it < 1 << n"
+takes_its_bits "type Tick = Bits<24>" "type Bits<n> = Int where 0 <= it < 16_777_216"
+takes_its_bits "type Tick = Int where 0 <= it < 1 << 24"
