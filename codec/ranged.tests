@@ -1,4 +1,5 @@
 import type_parts { Range }
+import ./draft
 
 // Returns the bounds that are read from a type, once it has checked that they're the type's own.
 fn range_of<T: Ranged>() -> (Int, Int) {
@@ -30,6 +31,29 @@ test "a range is read however it's written" {
   expect range_of<Open>() == (1, 1023)
   expect range_of<Computed>() == (-50, 100)
   expect range_of<Single>() == (5, 5)
+}
+
+const small: u8 = 200
+const wide: i128 = 1 << 100
+const below: Int = -7
+const layered = (window + 200) * 2
+
+type Added = Int where below - 1 <= it <= window + small
+type Multiplied = Int where below * 3 <= it <= small * 10
+type Divided = Int where below / 2 <= it <= 60_000 / 250
+type Remainder = Int where below % 4 <= it <= small % 7
+type Shifted = Int where (below >> 1) <= it <= (small << 2)
+type Indirect = Int where -layered <= it <= (wide >> 90)
+type Imported = Int where 0x10 <= it <= draft.max_span
+
+test "a bound is read exactly if it's made of integers, their operators and such constants" {
+  expect range_of<Added>() == (-8, 250)
+  expect range_of<Multiplied>() == (-21, 2_000)
+  expect range_of<Divided>() == (-3, 240)
+  expect range_of<Remainder>() == (-3, 4)
+  expect range_of<Shifted>() == (-4, 800)
+  expect range_of<Indirect>() == (-500, 1_024)
+  expect range_of<Imported>() == (16, 1_048_576)
 }
 
 test "a type has the limits of the one beneath it too" {

@@ -111,17 +111,33 @@ data Ticked<Start> {
   deltas: List<u8>,
 }
 
+data Profile { max_span: Int }
+
 const computed = Int(2).pow(10)
+const timed: Int = 60ms / 250us
+const video = Profile { max_span: 1_000 }
+const most = video.max_span
+const spans = [100, 1_000]
 
 type Called = Int where 0 <= it <= u16.max_value()
 type Computed = Int where 0 <= it < computed
 type Matched = Int where it is 0..=9
 type Converted = u8 where Int(it) <= 9
 type Doubled = u64 where it <= 9 and it < 1 << 63
+type Timed = Int where 0 <= it < timed
+type Profiled = Int where 0 <= it <= video.max_span
+type Renamed = Int where 0 <= it <= most
+type Indexed = Int where 0 <= it <= spans[1]
+type Wrapped = Int where 0 <= it <= 3 +% 4
+type Lettered = Int where 0 <= it <= 'z'
+type Bits<n> = Int where 0 <= it < 1 << n
 
 data CallingRecord { span: Int } where 0 <= span <= u16.max_value()
 data ComputedRecord { span: Int } where 0 <= span < computed
 data MatchedRecord { span: Int } where span is 0..=9
+data TimedRecord { span: Int } where 0 <= span < 60ms / 250us
+data ProfiledRecord { span: Int } where 0 <= span <= video.max_span
+data GenericRecord<n> { span: Int } where 0 <= span <= n
 
 // type_parts only gives a range for some ways of writing one, and doesn't say why it gave none. So
 // whatever the rule, and wherever it is, the refusal has to say how to write one that can be read.
@@ -132,14 +148,29 @@ test "a range that can't be read is quoted, with how to write it" {
     ("it is 0..=9", complaint_about<Ticked<Matched>>()),
     ("Int(it) <= 9", complaint_about<Ticked<Converted>>()),
     ("it <= 9 and it < 1 << 63", complaint_about<Ticked<Doubled>>()),
+    ("0 <= it < timed", complaint_about<Ticked<Timed>>()),
+    ("0 <= it <= video.max_span", complaint_about<Ticked<Profiled>>()),
+    ("0 <= it <= most", complaint_about<Ticked<Renamed>>()),
+    ("0 <= it <= spans[1]", complaint_about<Ticked<Indexed>>()),
+    ("0 <= it <= 3 +% 4", complaint_about<Ticked<Wrapped>>()),
+    ("0 <= it <= 'z'", complaint_about<Ticked<Lettered>>()),
+    ("0 <= it < 1 << n", complaint_about<Ticked<Bits<24>>>()),
     ("0 <= span <= u16.max_value()", complaint_about<CallingRecord>()),
     ("0 <= span < computed", complaint_about<ComputedRecord>()),
     ("span is 0..=9", complaint_about<MatchedRecord>()),
+    ("0 <= span < 60ms / 250us", complaint_about<TimedRecord>()),
+    ("0 <= span <= video.max_span", complaint_about<ProfiledRecord>()),
+    ("0 <= span <= n", complaint_about<GenericRecord<9>>()),
     ("first_sequence <= 7 and span <= 10", complaint_about<Joined>()),
   )
 
   expect complaint.contains("`{rule}`, which can't be read as a range")
   for advice in ["`<` or `<=`", "commas", "without calling a function"] {
+    expect complaint.contains(advice)
+  }
+
+  // No list of what can't be read is complete, so it has to list what can, and cover all the rest.
+  for advice in ["`+ - * / % << >>`", "anything else", "its value, written as an integer"] {
     expect complaint.contains(advice)
   }
 }
