@@ -15,6 +15,8 @@ None.
 9. Reading my datagrams in order gives back exactly the reports that I handed to `encode_all`.
 10. No datagram is longer than my limit.
 11. If I follow README.md's advice within the limits that it gives, the sender learns the true sequence numbers and ticks. If it doesn't know the receiver's clock, every arrival is off by the same whole number of cycles.
+12. A declaration that README.md allows takes exactly the bits that its range needs. A range is never guessed.
+13. If my declaration stops the build, the reason that I'm given is true.
 
 ## Other rules
 - If a report breaks several rules, the refusal names the first that's found, going through the fields in the order that they're sent. The runs' lengths come before their sum, and the number of deltas before their values.

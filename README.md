@@ -132,7 +132,14 @@ Two kinds of bounds end a datagram early:
 ## Declaring a report
 The record has these five fields, in any order. Each number is an integer type with both bounds, from its `where`, the record's `where` or a small type such as `u16`. A missing bound, a condition that isn't a range, or a range with values that an Int can't hold stops the build.
 
-Write each range with `<` or `<=`, and put commas between ranges. A bound can use numbers, constants and arithmetic, but can't call a function. So write `it < 1 << 63`, and not `it <= Int.max_value()`.
+Write each range with `<` or `<=`, and put commas between ranges. A bound can use integers, the operators `+ - * / % << >>`, and constants that are made of only those. The forms below stop the build, whether they're in the bound or in a constant that it names. For those, and anything else that can't be read, write the bound's value as an integer.
+
+| A bound can't use | So in place of | Write |
+|-|-|-|
+| a call to a function | `it <= Int.max_value()` | `it < 1 << 63` |
+| a duration | `const max_delta = 60ms / 250us` | `const max_delta = 240`, or `60_000 / 250` |
+| a constant's field or item | `it <= video.max_span`, or `const most = video.max_span` | `it <= 1_000`, or `const most = 1_000`, which `video` can use too |
+| a type parameter | `type Tick = Bits<24>`, with `type Bits<n> = Int where 0 <= it < 1 << n` | `type Tick = Int where 0 <= it < 1 << 24` |
 
 | Field | What it holds |
 |-|-|
@@ -202,7 +209,7 @@ pub proof fn reads_back(report: Feedback) {
 
 ## What's only tested
 - Reading the bounds of other records, and copying their numbers. Combining a field's conditions is proved to lose none of them, but finding them all is only tested.
-- Which declarations stop the build.
+- Which declarations stop the build, that the reason is true, and that following its advice mends them.
 - That the largest reports fit in memory, and that `decode_all` refuses too many arrivals before they use it up. test/largest.stet runs both, and the 75 MB was measured by hand.
 - That the limit on a span, and on a datagram's deltas that take no bits, is 1,048,576. The proofs take that number from the code.
 - That `summarize_all`'s time grows in step with the number of packets. test/many_packets.stet runs two million, but doesn't time them. Measured by hand, two million reports of one packet took about 0.4 s and 520 MB, and twice as many took twice that.

@@ -103,12 +103,16 @@ pub fn Limits.bounds(self, field: Str) -> Bounds fails Refused {
 }
 
 // type_parts doesn't say why a condition has no range, and it may be one that's written another
-// way. So this says what can be read, and doesn't guess at what's wrong.
+// way. So this says what can be read, and doesn't guess at what's wrong. Nor can the range be
+// found by trying numbers, since that wouldn't show that it has no gaps.
 pub fn unreadable_rule(owner: Str, source: Str) -> Refused {
   Refused {
     message: "{owner} has the rule `{source}`, which can't be read as a range. "
-      + "Compare one number with its bounds by `<` or `<=`, "
-      + "work those out without calling a function, and put commas between ranges.",
+      + "Compare one number with its bounds by `<` or `<=`, and put commas between ranges. "
+      + "Work each bound out from integers, by `+ - * / % << >>` and without calling a function. "
+      + "It can name constants that are made the same way. If it depends on anything else, "
+      + "such as a duration, a field or a type parameter, "
+      + "replace the whole bound with its value, written as an integer.",
   }
 }
 

@@ -137,8 +137,11 @@ test "a type that has no exact range is refused" {
   expect complaint_about<Empty>() == "`n` has no values from 201 to 100."
   expect complaint_about<Even>()
     == "`n` has the rule `it % 2 == 0`, which can't be read as a range. "
-      + "Compare one number with its bounds by `<` or `<=`, "
-      + "work those out without calling a function, and put commas between ranges."
+      + "Compare one number with its bounds by `<` or `<=`, and put commas between ranges. "
+      + "Work each bound out from integers, by `+ - * / % << >>` and without calling a function. "
+      + "It can name constants that are made the same way. If it depends on anything else, "
+      + "such as a duration, a field or a type parameter, "
+      + "replace the whole bound with its value, written as an integer."
   expect complaint_about<SmallEven>() == complaint_about<Even>()
 }
 
