@@ -88,3 +88,14 @@ takes_its_bits "$span" "const most = 1_000" "$profile" "const video = Profile { 
 is_told "$advice" "type Tick = Bits<24>" "type Bits<n> = Int where 0 <= it < 1 << n"
 takes_its_bits "type Tick = Bits<24>" "type Bits<n> = Int where 0 <= it < 16_777_216"
 takes_its_bits "type Tick = Int where 0 <= it < 1 << 24"
+
+takes_its_bits "type Tick = WideInt where 0 <= it < 1 << 24"
+takes_its_bits "type Tick = i128 where 0 <= it < 1 << 24"
+takes_its_bits "type DeltaTicks = i128 where -16 <= it <= 239" \
+  "type RunLength = WideInt where 1 <= it <= 128"
+
+is_told '`start_tick` needs a lower bound.' "type Tick = WideInt"
+is_told '`start_tick` needs a lower bound.' "type Tick = i128"
+is_told '`start_tick` is from 0 to 18446744073709551615, but its bounds have to fit an Int.' \
+  "type Tick = i128 where 0 <= it < 1 << 64"
+is_told 'has the rule `it % 2 == 0`' "type Tick = WideInt where 0 <= it < 1 << 24, it % 2 == 0"
