@@ -99,3 +99,38 @@ is_told '`start_tick` needs a lower bound.' "type Tick = i128"
 is_told '`start_tick` is from 0 to 18446744073709551615, but its bounds have to fit an Int.' \
   "type Tick = i128 where 0 <= it < 1 << 64"
 is_told 'has the rule `it % 2 == 0`' "type Tick = WideInt where 0 <= it < 1 << 24, it % 2 == 0"
+
+# Each of Stet's integer types is tried for each number that it can hold. A run of at most 127
+# fits them all, and still takes 7 bits.
+wide="Int SafeInt WideInt i128 i32"
+for type in $wide Size u64 u32 i16 u16 i8 u8 Ascii; do
+  takes_its_bits "type RunLength = $type where 1 <= it <= 127"
+done
+
+for type in $wide Size u64 u32 i16 u16; do
+  takes_its_bits "type Span = $type where 1 <= it <= 1_000"
+done
+
+for type in $wide "distinct i128" Size u64 u32; do
+  takes_its_bits "type Sequence = $type where 0 <= it <= 65_535" \
+    "type Tick = $type where 0 <= it < 1 << 24"
+done
+
+for type in $wide "distinct i128" i16; do
+  takes_its_bits "type DeltaTicks = $type where -16 <= it <= 239"
+done
+
+fields="first_sequence: Sequence, start_tick: Tick, span: Span, runs: Runs, deltas: Deltas"
+for type in Int WideInt i128; do
+  takes_its_bits "type Tick = $type" "data Feedback { $fields } where 0 <= start_tick < 1 << 24"
+  is_told '`start_tick` needs an upper bound.' "type Tick = $type where 0 <= it"
+done
+
+# These have just the fields that a report needs, so they have to be told what else is in the way.
+plain="The record, its lists and its runs can't be distinct or refined types."
+is_told "$plain" "type Deltas = List<DeltaTicks> where it.size <= 1_000"
+is_told "$plain" "type Deltas = distinct List<DeltaTicks>"
+is_told "$plain" "type Feedback = Base where it.span <= 100" "data Base { $fields }"
+is_told "A report is a \`data\` record" "type Feedback { $fields }"
+is_told "A Run can't be a distinct or refined type" \
+  "type Runs = List<Short>" "type Short = Run<RunLength> where it.length <= 100"
