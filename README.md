@@ -130,7 +130,7 @@ Two kinds of bounds end a datagram early:
 - **If a report takes no bytes,** since the first three fields have one value each and the span's is 0, each report has an empty datagram of its own.
 
 ## Declaring a report
-The record has these five fields, in any order. Each number is an integer type with both bounds, from its `where`, the record's `where` or a small type such as `u16`. A missing bound, a condition that isn't a range, or a range with values that an Int can't hold stops the build.
+The record is declared with `data`, and has these five fields, in any order. Only its numbers can be distinct or refined types, so a list or a `Run` can't have a `where`. Each number is an integer type with both bounds, from its `where`, the record's `where` or a small type such as `u16`. Any of Stet's integer types will do, including `WideInt` and `i128`, and the bytes depend only on the range. A missing bound, a condition that isn't a range, or a range with values that an Int can't hold stops the build.
 
 Write each range with `<` or `<=`, and put commas between ranges. A bound can use integers, the operators `+ - * / % << >>`, and constants that are made of only those. The forms below stop the build, whether they're in the bound or in a constant that it names. For those, and anything else that can't be read, write the bound's value as an integer.
 

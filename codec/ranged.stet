@@ -4,7 +4,7 @@ import type_parts { End, Refused, Rule }
 import ./bounds { Bounds }
 
 pub trait Ranged: Plain reads, builds {
-  else "A report's numbers are integers with bounds, such as `Int where 1 <= it <= 256`."
+  else "A report's numbers are integers with bounds, such as `Int where 1 <= it <= 256`. A Run can't be a distinct or refined type, so bound its length, as in `Run<RunLength>`."
 
   limits() -> Limits
   as_int(self) -> Int
@@ -141,6 +141,23 @@ Int is Ranged {
   fn limits() -> Limits { Limits {} }
   fn as_int(self) -> Int { self }
   fn from_int(number: Int) -> Int? { number }
+}
+
+// A WideInt is an `Int where true`, and as a wrapper it would be refused for that rule.
+WideInt is Ranged {
+  fn limits() -> Limits { Limits {} }
+  fn as_int(self) -> Int { self }
+  fn from_int(number: Int) -> WideInt? { number }
+}
+
+i128 is Ranged {
+  fn limits() -> Limits { Limits {} }
+
+  fn as_int(self) -> Int {
+    Int.of(self) else panic("an i128 field has bounds that are Ints")
+  }
+
+  fn from_int(number: Int) -> i128? { number }
 }
 
 u64 is Ranged {

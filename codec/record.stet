@@ -129,7 +129,7 @@ fn outside_bounds() -> never {
 // ## The types that a field may have
 
 pub trait ReportField: Owned reads, builds {
-  else "A report's fields are bounded integers, a List of Run, and a List of bounded integers."
+  else "A report is a `data` record of bounded integers, a List of Run, and a List of bounded integers. The record, its lists and its runs can't be distinct or refined types."
 
   shape() -> Shape
   number_limits() -> Limits
