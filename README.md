@@ -177,7 +177,7 @@ The package reads your record's bounds, copies its numbers out, and gives them t
 ### Any arrivals
 - `summarize_all` puts every packet in exactly one report, in order, and no report is empty or encodes to more than the limit. Each report takes as many packets as it can, and has the start tick and wrapping that "Reporting on any arrivals" describes.
 - Any one of those reports, after `encode`, `decode` and `expand_near`, gives its packets' true sequence numbers, losses and ticks, if each hint is less than half a cycle from the report's full number.
-- The last packet sent and an estimate of the receiver's clock are such hints, within the limits in "Choosing wide enough fields". Keeping to those is up to you.
+- It also gives them if the hints are the last packet sent and an estimate of the receiver's clock, within the limits in "Choosing wide enough fields". Keeping to those is up to you.
 - `expand_near` gives the numbers nearest its hints, or the larger of two. It refuses only a report that isn't valid, or a full number that an Int can't hold.
 - `summarize_all` refuses only too small a limit, a report that would break `span`'s bounds, or a full number that an Int can't hold. If your bounds allow a span of 1 and a delta of 0, it never refuses a span or a tick.
 - What a refusal from either call says is true.

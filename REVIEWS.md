@@ -35,7 +35,7 @@ Each of these is deliberate, and was seen by trying it. The owner has since deci
 None was found.
 
 ### For the owner to decide
-Each of these follows from what README.md says, and was seen by trying it. They use README.md's bounds unless they say otherwise. NOTES.md's two open questions also stand, and the package does what it says there.
+Each of these follows from what README.md said, and was seen by trying it. They use README.md's bounds unless they say otherwise. The owner has since decided that all four stay, as do the two answers that NOTES.md asked about. README.md now gives the hints' limit, and warns of padding.
 - **The suggested hints can be too far off, even if feedback comes at once.** They're measured from a report's start, but README.md suggests the last packet sent and the receiver's clock. Hand packets 0 to 39,999 to `summarize_all`, and give the hint 39,999: 8 of the 40 reports are wrong by 65,536, with no error. One report can do it too. If `start_tick` is a `u16`, 200 packets that arrive from tick 0 to 39,800 are read as starting at 65,536. Should the advice warn of that, or should a report end before half a cycle?
 - **Zeros after a datagram can read as losses.** Eight zero bytes are a valid report that packet 0 was lost. The ticket's 20-byte datagram with 1,176 zeros after it gives 149 reports, with no error. That would catch a transport that pads its datagrams, or a sender that passes its whole buffer. README.md doesn't mention padding.
 - **A datagram that's cut between two reports loses the rest, with no error.** The first 10 bytes of that datagram read as one report. Catching damage was settled as the transport's job, before reports shared a datagram.
@@ -54,7 +54,7 @@ This looked where the last review didn't, and didn't check "What's proved" again
 No wrong answer, and no panic in the package, was found.
 
 ### Bugs
-Both stop the build, so neither can give wrong arrivals. To see one, put a line below in place of that type's in README.md's example. Stet accepts each type by itself, with the range that it has in README.md.
+Both are now fixed: the first's bounds get advice that mends them, and the second's types are read. Both stopped the build, so neither could give wrong arrivals. To try one, put a line below in place of that type's in README.md's example. Stet accepts each type by itself, with the range that it has in README.md.
 1. **Some bounds that use only constants and arithmetic are refused.** README.md says "A bound can use numbers, constants and arithmetic, but can't call a function", so these should take 8, 10 and 24 bits:
    - `type DeltaTicks = Int where -16 <= it < max_delta`, with `const max_delta = 60ms / 250us`. With `60_000 / 250`, it works.
    - `type Span = Int where 1 <= it <= video.max_span`, with `data Profile { max_span: Int }` and `const video = Profile { max_span: 1_000 }`.
@@ -66,5 +66,5 @@ Both stop the build, so neither can give wrong arrivals. To see one, put a line 
    - `type Tick = i128 where 0 <= it < 1 << 24` gets "A report's fields are bounded integers, a List of Run, and a List of bounded integers", though it is one.
 
 ### For the owner to decide
-The last review's four points, and NOTES.md's two open questions, still stand.
+The owner has since decided that this stays as it is.
 - **A user's library can't pass the package's types to Python, Rust or Go.** An `export fn` that takes `Arrivals`, or returns a report, stops the build with `not-exportable`. So does one for Python that only passes on `summarize_all`'s and `encode_all`'s failures. The same functions build for C, JavaScript and Wasm. README.md only promises a Stet package. Should transports in those languages be able to use its types?
