@@ -79,6 +79,7 @@ pub proof fn start_is_between(
   claim 0 <= at < seen.ticks.size
   claim earliest - delta.abs() <= full_start(seen, at, draft.span, layout) <= latest + delta.abs()
 
+  // A report of only losses starts at an earlier tick, and any other by its own first arrival.
   ticks_were_given(seen.start_tick, seen.ticks[..at])
   ticks_were_given(seen.start_tick, seen.ticks[at..at + draft.span])
 }
