@@ -1,30 +1,14 @@
 // Reports on two million packets in each of the ways that could be slow, with README.md's bounds.
 // If the time grew with the square of their number, this would take hours, and not seconds.
 
-import arrivals { Arrivals, Run }
+import arrivals
+import ./feedback { Feedback, reports_of, spaced }
 
 const packet_count = 2_000_000
 
-type Tick = Int where 0 <= it < 1 << 24
-type Span = Int where 1 <= it <= 1_000
-type RunLength = Int where 1 <= it <= 128
-type DeltaTicks = Int where -16 <= it <= 239
-
-data Feedback {
-  first_sequence: u16,
-  start_tick: Tick,
-  span: Span,
-  runs: List<Run<RunLength>>,
-  deltas: List<DeltaTicks>,
-}
-
-fn reports_of(ticks: [Int?], max_bytes: Int) -> List<Feedback> {
-  arrivals.summarize_all<Feedback>(Arrivals { first_sequence: 0, start_tick: 0, ticks }, max_bytes)
-}
-
 // Whether there are this many reports, all within the limit, and the sender learns every tick.
 fn reads_back(ticks: [Int?], max_bytes: Int, report_count: Int) -> Bool {
-  reports = reports_of(ticks, max_bytes)
+  reports = reports_of(0, ticks, max_bytes)
   var learned = List<Int?>(), tick_hint = 0
   for report in reports {
     bytes = arrivals.encode(report)
@@ -37,10 +21,8 @@ fn reads_back(ticks: [Int?], max_bytes: Int, report_count: Int) -> Bool {
   reports.size == report_count and learned == ticks
 }
 
-fn spaced(gap: Int) -> List<Int?> { List.filled_by(packet_count, i => some(gap * i)) }
-
 fn wraps_the_last_report() -> Bool {
-  reports = reports_of(spaced(300), 1_200)
+  reports = reports_of(0, spaced(packet_count, 300))
   last = reports.last() else return false
   last.first_sequence == 33_919 and last.start_tick == 12_797_140
 }
@@ -55,7 +37,7 @@ fn one_long_outage() -> List<Int?> {
 
 // Whether a report for each packet takes this many datagrams within the limit, which read back.
 fn shares_datagrams(max_bytes: Int, datagram_count: Int) -> Bool {
-  reports = reports_of(spaced(300), 1_200)
+  reports = reports_of(0, spaced(packet_count, 300))
   datagrams = arrivals.encode_all(reports, max_bytes)
   var at = 0
   for datagram in datagrams {
@@ -69,10 +51,10 @@ fn shares_datagrams(max_bytes: Int, datagram_count: Int) -> Bool {
 
 fn main() -> u8 {
   checks = [
-    ("a long gap before each packet", reads_back(spaced(300), 1_200, packet_count)),
+    ("a long gap before each packet", reads_back(spaced(packet_count, 300), 1_200, packet_count)),
     ("the last report's numbers", wraps_the_last_report()),
-    ("the least limit", reads_back(spaced(20), 9, packet_count)),
-    ("full spans", reads_back(spaced(20), 1_200, 2_000)),
+    ("the least limit", reads_back(spaced(packet_count, 20), 9, packet_count)),
+    ("full spans", reads_back(spaced(packet_count, 20), 1_200, 2_000)),
     // Nine bytes hold one arrival, or two full runs of losses.
     ("one long outage", reads_back(one_long_outage(), 9, 7_815)),
     ("a datagram for each report", shares_datagrams(9, packet_count)),

@@ -1,22 +1,9 @@
 // Follows README.md's advice as a user would, within just the limits that it gives.
 
 import arrivals { Arrivals, ReportField, Run }
-import codec
+import ../test/feedback { DeltaTicks, Feedback, FeedbackWith, RunLength, datagram_of_two, spaced }
 
 const readme: Str = embed "../README.md"
-
-type Tick = Int where 0 <= it < 1 << 24
-type Span = Int where 1 <= it <= 1_000
-type RunLength = Int where 1 <= it <= 128
-type DeltaTicks = Int where -16 <= it <= 239
-
-data Feedback<Start> {
-  first_sequence: u16,
-  start_tick: Start,
-  span: Span,
-  runs: List<Run<RunLength>>,
-  deltas: List<DeltaTicks>,
-}
 
 // ## Hints
 
@@ -38,7 +25,7 @@ fn allows_ticks(cycle: Int, ticks: Int, ticks_since: Int, error: Int, first_delt
 }
 
 fn steady(packets: Int, gap: Int) -> Arrivals {
-  Arrivals { first_sequence: 0, start_tick: 0, ticks: List.filled_by(packets, i => some(gap * i)) }
+  Arrivals { first_sequence: 0, start_tick: 0, ticks: spaced(packets, gap) }
 }
 
 // Returns what each report tells a sender that gives these hints.
@@ -54,7 +41,7 @@ fn told_of<Report: Owned + record of ReportField>(
 
 test "the longest call that's allowed comes back exactly" {
   seen = steady(32_768, 20)
-  told = told_of<Feedback<Tick>>(seen, 32_767, 655_340)
+  told = told_of<Feedback>(seen, 32_767, 655_340)
   expect told.map(part => part.first_sequence) == List.filled_by(33, i => 1_000 * i)
   expect told.flat_map(part => copy part.ticks) == seen.ticks
   expect allows_packets(1 << 16, 32_768, 0) and allows_ticks(1 << 24, 655_340, 0, 0, 0)
@@ -63,7 +50,7 @@ test "the longest call that's allowed comes back exactly" {
 test "a longer call is misread, even at once, so it isn't allowed" {
   (packets, reports, misread) = each((32_769, 33, 1), (40_000, 40, 8))
   seen = steady(packets, 20)
-  told = told_of<Feedback<Tick>>(seen, packets - 1, 20 * (packets - 1))
+  told = told_of<Feedback>(seen, packets - 1, 20 * (packets - 1))
   expect told.map(part => part.first_sequence)
     == List.filled_by(reports, i => 1_000 * i + if i < misread { 65_536 } else { 0 })
   expect told.flat_map(part => copy part.ticks) == seen.ticks
@@ -72,10 +59,11 @@ test "a longer call is misread, even at once, so it isn't allowed" {
 
 test "one report that covers half a cycle of ticks is misread, so it isn't allowed" {
   seen = steady(200, 200)
-  expect told_of<Feedback<u16>>(seen, 199, 32_767) == [seen]
+  expect told_of<FeedbackWith<u16, DeltaTicks>>(seen, 199, 32_767) == [seen]
 
   tick_hint = each(32_768, 39_800)
-  expect told_of<Feedback<u16>>(seen, 199, tick_hint).map(part => part.start_tick) == [65_536]
+  expect told_of<FeedbackWith<u16, DeltaTicks>>(seen, 199, tick_hint).map(part => part.start_tick)
+    == [65_536]
   expect not allows_ticks(1 << 16, 39_800, 0, tick_hint - 39_800, 0)
 }
 
@@ -189,13 +177,13 @@ test "with an unknown clock, all arrivals are off by one amount" (
 
 // Reads a datagram that came with more bytes after it. A user only cuts those off if they're told
 // to.
-fn read_from(buffer: [u8], sent_size: Int) -> List<Feedback<Tick>> {
+fn read_from(buffer: [u8], sent_size: Int) -> List<Feedback> {
   is_warned = readme.contains("**Remove any padding first.**")
-  arrivals.decode_all<Feedback<Tick>>(if is_warned { buffer[..sent_size] } else { buffer })
+  arrivals.decode_all<Feedback>(if is_warned { buffer[..sent_size] } else { buffer })
 }
 
 test "a padded datagram tells of no false losses" {
-  datagram = codec.from_hex("840328230001040040008603482600010c409000") else panic("it's hex")
+  datagram = datagram_of_two()
   expect read_from(datagram + List.filled(1_176, u8(0)), datagram.size).size == 2
 }
 
@@ -205,11 +193,11 @@ test "whatever follows a datagram, the sender reads just what was sent" (
   earlier: Call,
   other_bytes: List<u8>,
 ) {
-  reports = arrivals.summarize_all<Feedback<Tick>>(call.arrivals(0), 40)
-  stale = arrivals.encode_all(arrivals.summarize_all<Feedback<Tick>>(earlier.arrivals(0), 40), 40)
+  reports = arrivals.summarize_all<Feedback>(call.arrivals(0), 40)
+  stale = arrivals.encode_all(arrivals.summarize_all<Feedback>(earlier.arrivals(0), 40), 40)
   rest = each(stale.join([]), List.filled(other_bytes.size, u8(0)), other_bytes)
 
-  var received = List<Feedback<Tick>>()
+  var received = List<Feedback>()
   for datagram in arrivals.encode_all(reports, 40) {
     received.append(read_from(datagram + rest, datagram.size))
   }

@@ -1,30 +1,10 @@
 // Uses `summarize_all` and `expand_near` as another program would, with README.md's bounds.
 
 import arrivals { Arrivals, LimitTooSmall, Refusal, Run }
-
-type Tick = Int where 0 <= it < 1 << 24
-type Span = Int where 1 <= it <= 1_000
-type RunLength = Int where 1 <= it <= 128
-type DeltaTicks = Int where -16 <= it <= 239
-
-data Feedback {
-  first_sequence: u16,
-  start_tick: Tick,
-  span: Span,
-  runs: List<Run<RunLength>>,
-  deltas: List<DeltaTicks>,
-}
-
-fn reports_of(
-  first_sequence: Int,
-  take ticks: List<Int?>,
-  max_bytes: Int = 1_200,
-) -> List<Feedback> {
-  arrivals.summarize_all<Feedback>(Arrivals { first_sequence, start_tick: 0, ticks }, max_bytes)
-}
+import ../test/feedback { Feedback, RunLength, Span, Tick, reports_of, spaced, two_reports }
 
 // Returns each report's first sequence number, start tick, span and size in bytes.
-fn outlines(reports: [Feedback]) -> List<(Int, Int, Int, Int)> {
+fn report_outlines(reports: [Feedback]) -> List<(Int, Int, Int, Int)> {
   reports.map(
     report => (
       Int(report.first_sequence),
@@ -36,24 +16,25 @@ fn outlines(reports: [Feedback]) -> List<(Int, Int, Int, Int)> {
 }
 
 test "a long gap starts a new report, and a loss before it stays in the old one" {
-  reports = reports_of(900, [9_000, none, 9_800, 9_820])
-  expect outlines(reports) == [(900, 9_000, 2, 10), (902, 9_800, 2, 10)]
+  reports = two_reports()
+  expect report_outlines(reports) == [(900, 9_000, 2, 10), (902, 9_800, 2, 10)]
   expect reports[0].deltas == [0] and reports[1].deltas == [0, 20]
 }
 
 test "a delta may be at either of its bounds, but not one past" {
   reports = reports_of(0, [1_000, 1_239, 1_223, 1_206, 1_446])
-  expect outlines(reports) == [(0, 1_000, 3, 11), (3, 1_206, 1, 9), (4, 1_446, 1, 9)]
+  expect report_outlines(reports) == [(0, 1_000, 3, 11), (3, 1_206, 1, 9), (4, 1_446, 1, 9)]
   expect reports[0].deltas == [0, 239, -16]
 }
 
-fn thirty_packets() -> List<Int?> { List.filled_by(30, i => some(20 * i)) }
+fn thirty_packets() -> List<Int?> { spaced(30, 20) }
 
 test "each report is filled up to the limit" {
-  expect outlines(reports_of(0, thirty_packets(), 20))
+  expect report_outlines(reports_of(0, thirty_packets(), 20))
     == [(0, 0, 12, 20), (12, 240, 12, 20), (24, 480, 6, 14)]
-  expect outlines(reports_of(0, thirty_packets(), 9)) == List.filled_by(30, i => (i, 20 * i, 1, 9))
-  expect outlines(reports_of(0, thirty_packets(), Int.max_value())) == [(0, 0, 30, 38)]
+  expect report_outlines(reports_of(0, thirty_packets(), 9))
+    == List.filled_by(30, i => (i, 20 * i, 1, 9))
+  expect report_outlines(reports_of(0, thirty_packets(), Int.max_value())) == [(0, 0, 30, 38)]
 }
 
 test "a limit that's too small for one arrival is refused, even with no packets" {
@@ -68,7 +49,7 @@ test "no packets give no reports" { expect reports_of(0, [], 9).is_empty() }
 test "a long outage fills whole spans, which start at the last arrival's tick" {
   var ticks: List<Int?> = List.filled(2_500, none)
   ticks[0] = 77
-  expect outlines(reports_of(65_000, ticks))
+  expect report_outlines(reports_of(65_000, ticks))
     == [(65_000, 77, 1_000, 17), (464, 77, 1_000, 15), (1_464, 77, 500, 11)]
 }
 
