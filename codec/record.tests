@@ -81,6 +81,21 @@ test "a span that would let a few bytes use up memory is refused" {
   expect complaint_about<Shaped<LongestSpan, List<Run<AnyCount>>, List<u8>>>() == "accepted"
 }
 
+type NegativeSpan = Int where -1 <= it <= 2_000_000
+type HugeSpan = Int where 1 <= it <= 2_000_000
+type LengthFromZero = Int where 0 <= it <= 128
+type LengthFromOne = Int where 1 <= it <= 128
+type EndlessDelta = Int where -16 <= it
+
+test "a declaration with two faults is told of one" {
+  expect complaint_about<Shaped<NegativeSpan, List<Run<LengthFromOne>>, List<u8>>>()
+    == "`span` counts packets, so it can't be negative."
+  expect complaint_about<Shaped<HugeSpan, List<Run<LengthFromZero>>, List<u8>>>()
+    == "`span` needs an upper bound of at most 1048576, or a peer could use up memory."
+  expect complaint_about<Shaped<HugeSpan, List<Run<LengthFromOne>>, List<EndlessDelta>>>()
+    == "`deltas` needs an upper bound."
+}
+
 data Unfinished { first_sequence: u8, start_tick: u8 }
 data Misspelled { first_sequence: u8, start_time: u8 }
 data Entangled { first_sequence: u8, span: u8 } where span <= first_sequence

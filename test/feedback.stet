@@ -37,6 +37,12 @@ pub fn spaced(packet_count: Size, gap: Int) -> List<Int?> {
   List.filled_by(packet_count, i => some(gap * i))
 }
 
+// Returns the reports of thirty packets that arrive 20 ticks apart.
+pub fn six_bit_reports(max_bytes: Int) -> List<SixBitFeedback> {
+  seen = Arrivals { first_sequence: 0, start_tick: 0, ticks: spaced(30, 20) }
+  arrivals.summarize_all<SixBitFeedback>(seen, max_bytes)
+}
+
 // A long gap splits four packets into two reports, of ten bytes each.
 pub fn two_reports() -> List<Feedback> { reports_of(900, [9_000, none, 9_800, 9_820]) }
 

@@ -67,6 +67,23 @@ test "one report that covers half a cycle of ticks is misread, so it isn't allow
   expect not allows_ticks(1 << 16, 39_800, 0, tick_hint - 39_800, 0)
 }
 
+type FifteenBitTick = Int where 0 <= it <= 32_767
+type Chosen = FeedbackWith<FifteenBitTick, DeltaTicks>
+
+test "README.md's example of choosing widths comes back exactly, until half a cycle has passed" {
+  ticks = List.filled_by(10_000, i => some(1_000_000 + 2 * i / 5))
+  seen = Arrivals { first_sequence: 100_000, start_tick: 1_000_000, ticks }
+  expect arrivals.summarize_all<Chosen>(seen, 1_200).map(report => arrivals.encode(report).size)
+    == List.filled(10, 1_014)
+
+  (tick_hint, first_start) =
+    each((1_016_000, 1_000_000), (1_016_383, 1_000_000), (1_016_384, 1_032_768))
+  told = told_of<Chosen>(seen, 129_999, tick_hint)
+  expect told.map(part => part.first_sequence) == List.filled_by(10, i => 100_000 + 1_000 * i)
+  expect told.map(part => part.start_tick)
+    == List.filled_by(10, i => if i == 0 { first_start } else { 1_000_000 + 400 * i })
+}
+
 // ## Hints for any call, read at any time
 
 // Its cycles are 24 packets and 101 ticks, so that short calls reach the limits.

@@ -1,7 +1,9 @@
 // Uses `summarize_all` and `expand_near` as another program would, with README.md's bounds.
 
 import arrivals { Arrivals, LimitTooSmall, Refusal, Run }
-import ../test/feedback { Feedback, RunLength, Span, Tick, reports_of, spaced, two_reports }
+import ../test/feedback {
+  Feedback, RunLength, Span, Tick, from_hex, reports_of, six_bit_reports, spaced, two_reports,
+}
 
 // Returns each report's first sequence number, start tick, span and size in bytes.
 fn report_outlines(reports: [Feedback]) -> List<(Int, Int, Int, Int)> {
@@ -37,6 +39,18 @@ test "each report is filled up to the limit" {
   expect report_outlines(reports_of(0, thirty_packets(), Int.max_value())) == [(0, 0, 30, 38)]
 }
 
+fn six_bit_spans_and_sizes(max_bytes: Int) -> List<(Int, Int)> {
+  six_bit_reports(max_bytes).map(report => (Int(report.span), Int(arrivals.encode(report).size)))
+}
+
+test "a report is filled to its last bit, where a delta is less than a byte" {
+  expect six_bit_spans_and_sizes(13) == [(7, 13), (7, 13), (7, 13), (7, 13), (2, 9)]
+  expect six_bit_spans_and_sizes(12) == List.filled(5, (6, 12))
+  expect six_bit_spans_and_sizes(8) == List.filled(30, (1, 8))
+  expect six_bit_reports(7) fails LimitTooSmall(refusal)
+    and "{refusal}" == "the limit must be at least 8 bytes, but is 7"
+}
+
 test "a limit that's too small for one arrival is refused, even with no packets" {
   limit = each(8, 0, Int.min_value())
   expect reports_of(0, each(thirty_packets(), [none], []), limit) fails LimitTooSmall(refusal)
@@ -56,6 +70,13 @@ test "a long outage fills whole spans, which start at the last arrival's tick" {
 test "full numbers are wrapped into their fields" {
   expect reports_of(131_071, [50_331_640, 50_332_000])
     == [one_arrival(65_535, 16_777_208), one_arrival(0, 352)]
+}
+
+test "negative full numbers are wrapped too, and come back" {
+  seen = Arrivals { first_sequence: -1, start_tick: -1, ticks: [none, none, none] }
+  [report] = arrivals.summarize_all<Feedback>(seen, 1_200) else panic("expected one report")
+  expect arrivals.encode(report) == from_hex("ffffffffff021000")
+  expect arrivals.expand_near(report, sequence_hint: 1, tick_hint: 0) == seen
 }
 
 data Narrow {

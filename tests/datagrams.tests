@@ -1,7 +1,9 @@
 // Sends reports in datagrams as another program would, with README.md's bounds.
 
 import arrivals { LimitTooSmall, Refusal }
-import ../test/feedback { Feedback, datagram_of_two, reports_of, spaced, two_reports }
+import ../test/feedback {
+  Feedback, datagram_of_two, from_hex, reports_of, six_bit_reports, spaced, two_reports,
+}
 
 test "a datagram gives its reports in order" {
   expect arrivals.decode_all<Feedback>(datagram_of_two()) == two_reports()
@@ -42,6 +44,15 @@ test "decode takes just one report" {
     and "{problem}" == "there are more bytes after the report"
 }
 
+test "of spare bytes and bad padding, decode names the bytes, and decode_all the padding" {
+  bytes = from_hex("bc02881300040c080440903081")
+  expect arrivals.decode<Feedback>(bytes) fails :nonzero_padding
+  expect arrivals.decode_all<Feedback>(bytes) fails :nonzero_padding
+
+  expect arrivals.decode<Feedback>(bytes + [0]) fails :trailing_bytes
+  expect arrivals.decode_all<Feedback>(bytes + [0]) fails :nonzero_padding
+}
+
 // Returns each datagram's size and number of reports, and expects the reports to read back.
 fn datagram_outlines(reports: [Feedback], max_bytes: Int) -> List<(Int, Int)> {
   var found = List<(Int, Int)>(), received = List<Feedback>()
@@ -68,6 +79,14 @@ test "a datagram takes reports until the next would pass the limit" {
   expect datagram_outlines(three_reports(), 39) == [(20, 1), (34, 2)]
   expect datagram_outlines(three_reports(), 20) == [(20, 1), (20, 1), (14, 1)]
   expect datagram_outlines(three_reports(), 19) fails LimitTooSmall { limit: 19, least: 20 }
+}
+
+test "a report's padding counts toward its datagram's size" {
+  reports = six_bit_reports(13)
+  expect arrivals.encode_all(reports, 35).map(datagram => datagram.size) == [26, 35]
+  expect arrivals.encode_all(reports, 34).map(datagram => datagram.size) == [26, 26, 9]
+  expect arrivals.encode_all(reports, 12) fails LimitTooSmall(refusal)
+    and "{refusal}" == "the limit must be at least 13 bytes, but is 12"
 }
 
 fn mixed_reports() -> List<Feedback> { [three_reports()[2], three_reports()[0], two_reports()[0]] }
