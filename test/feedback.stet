@@ -46,6 +46,6 @@ pub fn six_bit_reports(max_bytes: Int) -> List<SixBitFeedback> {
 // A long gap splits four packets into two reports, of ten bytes each.
 pub fn two_reports() -> List<Feedback> { reports_of(900, [9_000, none, 9_800, 9_820]) }
 
-pub fn datagram_of_two() -> List<u8> { from_hex("84032823000104004000" + "8603482600010c409000") }
-
-pub fn from_hex(digits: Str) -> List<u8> { codec.from_hex(digits) else panic("it's hex") }
+pub fn datagram_of_two() -> List<u8> {
+  codec.from_hex("84032823000104004000" + "8603482600010c409000") else panic("it's hex")
+}

@@ -1,27 +1,32 @@
-// Follows README.md's advice as a user would, within just the limits that it gives.
+// Checks that README.md gives its advice on hints and padding, that following it works, and what
+// goes wrong without it.
 
 import arrivals { Arrivals, ReportField, Run }
-import ../test/feedback { DeltaTicks, Feedback, FeedbackWith, RunLength, datagram_of_two, spaced }
+import ../test/feedback {
+  DeltaTicks, Feedback, FeedbackWith, RunLength, datagram_of_two, reports_of, spaced, two_reports,
+}
 
 const readme: Str = embed "../README.md"
 
+// With this, a test that fails doesn't print the whole page.
+fn readme_says(phrase: Str) -> Bool { readme.contains(phrase) }
+
 // ## Hints
 
-// A user can't be held to a limit that README.md doesn't give.
-fn is_allowed(limit: Str, is_kept: Bool) -> Bool { is_kept or not readme.contains(limit) }
+test "README.md gives the limit on packets that these tests keep to" {
+  expect readme_says("first_sequence's cycle >= 2 * (packets + packets_since)")
+}
 
 fn allows_packets(cycle: Int, packets: Int, packets_since: Int) -> Bool {
-  is_allowed(
-    "first_sequence's cycle >= 2 * (packets + packets_since)",
-    cycle >= 2 * (packets + packets_since),
-  )
+  cycle >= 2 * (packets + packets_since)
+}
+
+test "README.md gives the limit on ticks that these tests keep to" {
+  expect readme_says("start_tick's cycle > 2 * (ticks + ticks_since + error + first_delta)")
 }
 
 fn allows_ticks(cycle: Int, ticks: Int, ticks_since: Int, error: Int, first_delta: Int) -> Bool {
-  is_allowed(
-    "start_tick's cycle > 2 * (ticks + ticks_since + error + first_delta)",
-    cycle > 2 * (ticks + ticks_since + error.abs() + first_delta.abs()),
-  )
+  cycle > 2 * (ticks + ticks_since + error.abs() + first_delta.abs())
 }
 
 fn steady(packets: Int, gap: Int) -> Arrivals {
@@ -158,6 +163,8 @@ test "the suggested hints give the true numbers" (call: Call, now: i32, error: C
   read_ever_later<Small<BelowZero>>(call, now, error, -5)
 }
 
+// ## An unknown clock
+
 // The sender reads a call's reports after a silence, in which its clock has gained or lost.
 data Reading { silence: u8, has_gained: Bool, call: Call }
 
@@ -190,34 +197,63 @@ test "with an unknown clock, all arrivals are off by one amount" (
   expect offsets.size <= 1 and offsets.all(offset => offset % 101 == 0)
 }
 
+test "with an unknown clock, a silence of over a cycle doesn't change that amount" {
+  // The packets are a third of a cycle apart, and so a few lost reports make a long silence.
+  gap = (1 << 24) / 3
+  origin = each(-(1 << 40), 1 << 23, 987_654_321_000)
+  reports = reports_of(0, List.filled_by(12, i => some(origin + gap * i)))
+
+  var offsets = Set<Int>(), latest: (Int, Int)? = none
+  for i in [0, 1, 5, 6, 10, 11] {
+    now = gap * i + 500 * (i % 3)  // The sender's own clock, after a delay that varies.
+    tick_hint = if latest is some((known, heard_at)) { known + (now - heard_at) } else { 0 }
+    [some(tick)] = arrivals.expand_near(reports[i], 11, tick_hint).ticks else panic("one arrival")
+    offsets.add(tick - (origin + gap * i))
+    latest = (tick, now)
+  }
+
+  expect offsets.size == 1 and offsets.all(offset => offset % (1 << 24) == 0)
+}
+
 // ## Padding
 
-// Reads a datagram that came with more bytes after it. A user only cuts those off if they're told
-// to.
-fn read_from(buffer: [u8], sent_size: Int) -> List<Feedback> {
-  is_warned = readme.contains("**Remove any padding first.**")
-  arrivals.decode_all<Feedback>(if is_warned { buffer[..sent_size] } else { buffer })
+test "README.md warns that padding has to be removed" {
+  expect readme_says("**Remove any padding first.**")
 }
 
-test "a padded datagram tells of no false losses" {
-  datagram = datagram_of_two()
-  expect read_from(datagram + List.filled(1_176, u8(0)), datagram.size).size == 2
+fn padded(zeros: Size) -> List<u8> { datagram_of_two() + List.filled(zeros, u8(0)) }
+
+test "zeros that are left after a datagram read as false losses" {
+  expect arrivals.decode_all<Feedback>(padded(0)) == two_reports()
+  expect arrivals.decode_all<Feedback>(padded(7)) fails :truncated
+  expect arrivals.decode_all<Feedback>(padded(8)) == two_reports() + reports_of(0, [none])
+  expect arrivals.decode_all<Feedback>(padded(1_176)).size == 149
 }
 
-// A buffer that's used again still holds the end of a longer datagram.
-test "whatever follows a datagram, the sender reads just what was sent" (
+fn Call.reports(self) -> List<Feedback> { arrivals.summarize_all<Feedback>(@arrivals(0), 40) }
+
+test "a sender that hands over just each datagram's bytes reads just what was sent" (call: Call) {
+  datagrams = arrivals.encode_all(call.reports(), 40)
+  expect datagrams.flat_map(datagram => arrivals.decode_all<Feedback>(datagram)) == call.reports()
+}
+
+// A buffer that's used again may still hold older reports.
+test "any bytes that are left after a datagram read as more reports, or have it refused" (
   call: Call,
   earlier: Call,
   other_bytes: List<u8>,
 ) {
-  reports = arrivals.summarize_all<Feedback>(call.arrivals(0), 40)
-  stale = arrivals.encode_all(arrivals.summarize_all<Feedback>(earlier.arrivals(0), 40), 40)
-  rest = each(stale.join([]), List.filled(other_bytes.size, u8(0)), other_bytes)
+  stale = arrivals.encode_all(earlier.reports(), 40).join([])
+  rest = each(stale, List.filled(other_bytes.size, u8(0)), other_bytes)
+  if rest.is_empty() { return }
 
-  var received = List<Feedback>()
-  for datagram in arrivals.encode_all(reports, 40) {
-    received.append(read_from(datagram + rest, datagram.size))
+  for datagram in arrivals.encode_all(call.reports(), 40) {
+    false_reports = arrivals.decode_all<Feedback>(rest) catch reason {
+      expect arrivals.decode_all<Feedback>(datagram + rest) fails given and "{given}" == "{reason}"
+      continue
+    }
+
+    expect arrivals.decode_all<Feedback>(datagram + rest)
+      == arrivals.decode_all<Feedback>(datagram) + false_reports
   }
-
-  expect received == reports
 }

@@ -1,8 +1,9 @@
 // Uses `summarize_all` and `expand_near` as another program would, with README.md's bounds.
 
 import arrivals { Arrivals, LimitTooSmall, Refusal, Run }
+import codec
 import ../test/feedback {
-  Feedback, RunLength, Span, Tick, from_hex, reports_of, six_bit_reports, spaced, two_reports,
+  Feedback, RunLength, Span, Tick, reports_of, six_bit_reports, spaced, two_reports,
 }
 
 // Returns each report's first sequence number, start tick, span and size in bytes.
@@ -75,7 +76,7 @@ test "full numbers are wrapped into their fields" {
 test "negative full numbers are wrapped too, and come back" {
   seen = Arrivals { first_sequence: -1, start_tick: -1, ticks: [none, none, none] }
   [report] = arrivals.summarize_all<Feedback>(seen, 1_200) else panic("expected one report")
-  expect arrivals.encode(report) == from_hex("ffffffffff021000")
+  expect codec.hex(arrivals.encode(report)) == "ffffffffff021000"
   expect arrivals.expand_near(report, sequence_hint: 1, tick_hint: 0) == seen
 }
 
@@ -124,22 +125,4 @@ test "a nearest sequence number that's past an Int is refused" {
     field: :first_sequence,
     rule: :in_range(_, 9_223_372_036_854_775_808),
   }
-}
-
-test "a sender that follows README.md's advice on an unknown clock is always off by one amount" {
-  // The packets are a third of a cycle apart, and so a few lost reports make a long silence.
-  gap = (1 << 24) / 3
-  origin = each(-(1 << 40), 1 << 23, 987_654_321_000)
-  reports = reports_of(0, List.filled_by(12, i => some(origin + gap * i)))
-
-  var offsets = Set<Int>(), latest: (Int, Int)? = none
-  for i in [0, 1, 5, 6, 10, 11] {
-    now = gap * i + 500 * (i % 3)  // The sender's own clock, after a delay that varies.
-    tick_hint = if latest is some((known, heard_at)) { known + (now - heard_at) } else { 0 }
-    [some(tick)] = arrivals.expand_near(reports[i], 11, tick_hint).ticks else panic("one arrival")
-    offsets.add(tick - (origin + gap * i))
-    latest = (tick, now)
-  }
-
-  expect offsets.size == 1 and offsets.all(offset => offset % (1 << 24) == 0)
 }

@@ -1,8 +1,9 @@
 // Sends reports in datagrams as another program would, with README.md's bounds.
 
 import arrivals { LimitTooSmall, Refusal }
+import codec
 import ../test/feedback {
-  Feedback, datagram_of_two, from_hex, reports_of, six_bit_reports, spaced, two_reports,
+  Feedback, datagram_of_two, reports_of, six_bit_reports, spaced, two_reports,
 }
 
 test "a datagram gives its reports in order" {
@@ -31,21 +32,13 @@ test "each report's padding has to be zeros" {
   expect refusal_of(datagram) == "the bits after the report aren't zeros"
 }
 
-fn padded(zeros: Size) -> List<u8> { datagram_of_two() + List.filled(zeros, u8(0)) }
-
-test "zeros after a datagram are read as reports too" {
-  expect refusal_of(padded(7)) == "the bytes end before the report does"
-  expect arrivals.decode_all<Feedback>(padded(8)) == two_reports() + reports_of(0, [none])
-  expect arrivals.decode_all<Feedback>(padded(1_176)).size == 149
-}
-
 test "decode takes just one report" {
   expect arrivals.decode<Feedback>(datagram_of_two()) fails arrivals.Malformed(problem)
     and "{problem}" == "there are more bytes after the report"
 }
 
 test "of spare bytes and bad padding, decode names the bytes, and decode_all the padding" {
-  bytes = from_hex("bc02881300040c080440903081")
+  bytes = codec.from_hex("bc02881300040c080440903081") else panic("it's hex")
   expect arrivals.decode<Feedback>(bytes) fails :nonzero_padding
   expect arrivals.decode_all<Feedback>(bytes) fails :nonzero_padding
 

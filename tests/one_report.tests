@@ -2,7 +2,8 @@
 // deltas to six bits, so that fields begin at many places in a byte.
 
 import arrivals { Arrivals, Draft, Refusal, Run }
-import ../test/feedback { Feedback, SixBitFeedback, from_hex }
+import codec
+import ../test/feedback { Feedback, SixBitFeedback }
 
 fn seen(take ticks: List<Int?>) -> Arrivals {
   Arrivals { first_sequence: 700, start_tick: 5_000, ticks }
@@ -65,14 +66,14 @@ test "runs that could be one are decoded as they were sent, though summarize joi
   runs = [Run { is_received: true, length: 2 }, Run { is_received: true, length: 1 }].list()
   draft = Draft { first_sequence: 700, start_tick: 5_000, span: 3, runs, deltas: [0, 20, 20] }
   bytes = arrivals.encode(arrivals.from_draft<Feedback>(draft))
-  expect bytes == from_hex("bc02881300020c0440909000")
+  expect codec.hex(bytes) == "bc02881300020c0440909000"
 
   report = arrivals.decode<Feedback>(bytes)
   expect report.runs.map(run => (run.is_received, run.length)) == [(true, 2), (true, 1)]
   expect arrivals.expand(report) == seen([5_000, 5_020, 5_040])
 
   joined = arrivals.summarize<Feedback>(seen([5_000, 5_020, 5_040]))
-  expect joined.runs.size == 1 and arrivals.encode(joined) == from_hex("bc02881300021440909000")
+  expect joined.runs.size == 1 and codec.hex(arrivals.encode(joined)) == "bc02881300021440909000"
 }
 
 test "a record whose fields disagree isn't encoded" {
