@@ -58,14 +58,8 @@ fn around(low: Int, high: Int, slack: (u8, u32)) -> Bounds {
 // Some packets in a row, each of which is lost or comes this long after the one before.
 data Stretch { count: u8, gap: i32? }
 
-test "any arrivals have the plain version's bytes, and read back" (
-  sequence: (Int, Int, Int),
-  start_tick: i32,
-  stretches: List<Stretch>,
-  longest_run: u8,
-  slack: [(u8, u32); 3],
-) {
-  var ticks = List<Int?>(), now = Int(start_tick)
+fn ticks_after(start: Int, stretches: [Stretch]) -> List<Int?> {
+  var ticks = List<Int?>(), now = start
   for stretch in stretches {
     for _ in 0..Int(stretch.count) {
       now += stretch.gap else 0
@@ -73,6 +67,17 @@ test "any arrivals have the plain version's bytes, and read back" (
     }
   }
 
+  ticks
+}
+
+test "any arrivals have the plain version's bytes, and read back" (
+  sequence: (Int, Int, Int),
+  start_tick: i32,
+  stretches: List<Stretch>,
+  longest_run: u8,
+  slack: [(u8, u32); 3],
+) {
+  ticks = ticks_after(start_tick, stretches)
   [low, first_sequence, high] =
     [sequence.0, sequence.1, sequence.2].sorted() else panic("three items")
   gaps = stretches.filter_map(stretch => stretch.gap)
@@ -208,26 +213,23 @@ fn expect_plain_reports(seen: Arrivals, max_bytes: Int, layout: Layout) {
 type Few = Int where 0 <= it <= 12
 type Small = Int where -12 <= it <= 12
 
-data Burst { count: Few, gap: Small? }
+data SmallStretch { count: Few, gap: Small? }
+
+fn SmallStretch.widened(self) -> Stretch {
+  Stretch { count: u8(@count), gap: @gap.map(gap => i32(gap)) }
+}
 
 fn reaching(range: (Small, Few)) -> Bounds { Bounds { low: range.0, high: range.0 + range.1 } }
 
 test "any arrivals are cut as the plain version cuts them, and each report reads back alone" (
   origin: (i8, i8, i8),
-  bursts: List<Burst>,
+  stretches: List<SmallStretch>,
   ranges: [(Small, Few); 3],
   spans: (Few, Few),
   longest_run: Few,
   max_bytes: Few,
 ) {
-  var ticks = List<Int?>(), now = Int(origin.2)
-  for burst in bursts {
-    for _ in 0..Int(burst.count) {
-      now += burst.gap else 0
-      ticks.push(burst.gap.map(_ => now))
-    }
-  }
-
+  ticks = ticks_after(origin.2, stretches.map(stretch => stretch.widened()))
   seen = Arrivals { first_sequence: origin.0, start_tick: origin.1, ticks }
   for shortest in [0, 1, Int(spans.0)] {
     expect_plain_reports(seen, max_bytes, Layout {
