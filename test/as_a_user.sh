@@ -2,20 +2,7 @@
 # Adds the package to a new project, and tries README.md's code there, as a user would.
 set -eu
 
-package=$(pwd)
-project=$(mktemp -d)
-trap 'rm -rf "$project"' EXIT
-cd "$project"
-
-# Says what went wrong, with all that the last command printed.
-give_up() {
-  echo "$1" >&2
-  cat said >&2
-  exit 1
-}
-
-stet new . tool empty > said 2>&1 || give_up "couldn't make a project"
-stet add "$package" media/arrivals > said 2>&1 || give_up "couldn't add the package"
+. test/new_project.sh
 if grep -q "may not terminate" said; then give_up "users are warned of a loop"; fi
 
 # README.md's two blocks of Stet are the example, and the lemma that needs its types to be public.

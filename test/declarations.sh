@@ -2,20 +2,7 @@
 # Builds declarations in a user's project, to see which take their bits and what the rest are told.
 set -eu
 
-package=$(pwd)
-project=$(mktemp -d)
-trap 'rm -rf "$project"' EXIT
-cd "$project"
-
-# Says what went wrong, with all that the last command printed.
-give_up() {
-  echo "$1" >&2
-  cat said >&2
-  exit 1
-}
-
-stet new . tool empty > said 2>&1 || give_up "couldn't make a project"
-stet add "$package" media/arrivals > said 2>&1 || give_up "couldn't add the package"
+. test/new_project.sh
 
 # This has README.md's bounds. It sends the small report, and then a packet that's too late.
 cat > program <<'END'
