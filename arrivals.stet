@@ -105,7 +105,7 @@ pub fn encode<Report: Owned + record of ReportField>(report: Report) -> List<u8>
   claim if fails refused { to_draft(report).deserves_first(refused, layout<Report>) }
   claim if succeeds { is_encoding(result, report) }
   claim if succeeds {
-    result.size == (wire.bits_needed(to_draft(report), layout<Report>) + 7) / 8
+    result.size == wire.size_of(to_draft(report), layout<Report>)
   }
 
   wire.encode(to_draft(report), layout<Report>)

@@ -7,7 +7,7 @@ import ./draft { Draft, Layout }
 import ./refusal { Refusal, in_range }
 import ./runs { are_longest, last_run_length, runs_are_counted, runs_needed, statuses_add_up }
 import ./timeline { Arrivals, gaps, last_tick, one_gap_per_arrival, statuses_of }
-import ./wire { bytes_needed, encoded_size }
+import ./wire { bytes_needed, encoded_size, size_of }
 import ./wrapping { any_int, names_range, room_for, sequences_fit, summarize_wrapped, tells }
 
 // The limit would have to be `least` bytes, for a report of one packet that arrived, or for the
@@ -26,17 +26,13 @@ spec fn later_gaps_fit(ticks: [Int?], deltas: Bounds) -> Bool {
   every i in 1..all.size { deltas.has(all[i]) }
 }
 
-// The size of a report of these packets.
-spec fn size_of(ticks: [Int?], layout: Layout) -> Int {
-  statuses = statuses_of(ticks)
-  bytes_needed(runs_needed(statuses, layout.run_length.high), statuses.count_of(true), layout)
-}
-
 // Whether these packets give no reason to end a report.
 spec fn fit_one_report(ticks: [Int?], max_bytes: Int, layout: Layout) -> Bool {
+  statuses = statuses_of(ticks)
+  run_count = runs_needed(statuses, layout.run_length.high)
   later_gaps_fit(ticks, layout.delta)
     and ticks.size <= layout.span.high
-    and size_of(ticks, layout) <= max_bytes
+    and bytes_needed(run_count, statuses.count_of(true), layout) <= max_bytes
 }
 
 // Whether a report that starts with these packets takes `span` of them. It always takes one.
@@ -74,7 +70,7 @@ pub spec fn is_report_at(
     and is_longest_span(draft.span, seen.ticks[at..], max_bytes, layout)
     and draft.is_valid(layout)
     and are_longest(draft.runs, layout.run_length.high)
-    and bytes_needed(draft.runs.size, draft.deltas.size, layout) <= max_bytes
+    and size_of(draft, layout) <= max_bytes
     and sequences_fit(seen.first_sequence + at, draft.span)
     and any_int.has(start_tick)
     and tells(draft, seen.first_sequence + at, start_tick, seen.ticks[at..at + draft.span], layout)

@@ -6,7 +6,7 @@ import ./cutting { LimitTooSmall }
 import ./draft { Draft, Layout, max_span }
 import ./refusal { Refusal }
 import ./stream { Reader, byte_bits, bytes_join }
-import ./wire { Malformed, bits_deserve, bytes_needed, encoding_bits, takes_no_bytes }
+import ./wire { Malformed, bits_deserve, encoding_bits, size_of, takes_no_bytes }
 
 // A datagram has more than `max_span` deltas that take no bits. Each uses memory, and the bytes
 // don't limit their number, so a peer could otherwise use up all that there is.
@@ -49,10 +49,6 @@ pub spec fn is_datagram(bytes: [u8], drafts: [Draft], layout: Layout) -> Bool {
 }
 
 // ## Where a datagram ends
-
-pub spec fn size_of(draft: Draft, layout: Layout) -> Int {
-  bytes_needed(draft.runs.size, draft.deltas.size, layout)
-}
 
 // Whether the datagram has the first `count` of these reports, and couldn't take the next.
 spec fn is_filled(

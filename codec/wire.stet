@@ -64,16 +64,8 @@ pub spec fn encoding_bits(draft: Draft, layout: Layout) -> List<Int> {
   padded(report_bits(draft, layout))
 }
 
-// The sum of the widths of a report's fields.
-pub spec fn bits_needed(draft: Draft, layout: Layout) -> Int {
-  layout.first_sequence.width()
-    + layout.start_tick.width()
-    + layout.span.width()
-    + draft.runs.size * (1 + layout.run_length.width())
-    + draft.deltas.size * layout.delta.width()
-}
-
-// The size of any report that has this many runs and deltas.
+// The size of any report that has this many runs and deltas, which is its fields' widths and a bit
+// for each run, rounded up to a byte. Every claim about a size is in terms of this.
 pub spec fn bytes_needed(run_count: Int, delta_count: Int, layout: Layout) -> Int {
   bits = layout.first_sequence.width()
     + layout.start_tick.width()
@@ -81,6 +73,10 @@ pub spec fn bytes_needed(run_count: Int, delta_count: Int, layout: Layout) -> In
     + run_count * (1 + layout.run_length.width())
     + delta_count * layout.delta.width()
   (bits + 7) / 8
+}
+
+pub spec fn size_of(draft: Draft, layout: Layout) -> Int {
+  bytes_needed(draft.runs.size, draft.deltas.size, layout)
 }
 
 // Whether the bounds allow just one report, which has no packets and so takes no bytes.
@@ -173,9 +169,11 @@ pub fn encode(draft: Draft, layout: Layout) -> List<u8> fails Refusal {
   claim if succeeds { holds(result, report_bits(draft, layout)) }
 
   // Nothing is sent but the fields, and the rest of the last byte.
-  claim if succeeds { result.size == (bits_needed(draft, layout) + 7) / 8 }
+  claim if succeeds { result.size == size_of(draft, layout) }
 
   draft.check(layout)
+  proof runs_have_widths(draft.runs, layout.run_length)
+  proof deltas_have_widths(draft.deltas, layout.delta)
 
   var writer = Writer.new()
   put_number(edit writer, draft.first_sequence, layout.first_sequence)
@@ -197,11 +195,9 @@ fn put_runs(edit writer: Writer, runs: [Run<Int>], bounds: Bounds) {
   proved require every run in runs { bounds.has(run.length) }
   proved require writer.has_room(65 * runs.size)
   claim writer.bits() == (old writer).bits() + runs_bits(runs, bounds)
-  claim runs_bits(runs, bounds).size == runs.size * (1 + bounds.width())
 
   for i, run in runs {
     invariant writer.bits() == (old writer).bits() + runs_bits(runs[..i], bounds)
-    invariant runs_bits(runs[..i], bounds).size == i * (1 + bounds.width())
     invariant writer.has_room(65 * (runs.size - i))  // This shows that `encode` returns.
 
     writer.put(u64(run.is_received), 1)
@@ -213,7 +209,6 @@ fn put_deltas(edit writer: Writer, deltas: [Int], bounds: Bounds) {
   proved require every delta in deltas { bounds.has(delta) }
   proved require writer.has_room(64 * deltas.size)
   claim writer.bits() == (old writer).bits() + deltas_bits(deltas, bounds)
-  claim deltas_bits(deltas, bounds).size == deltas.size * bounds.width()
 
   for i, delta in deltas {
     invariant writer.has_room(64 * (deltas.size - i))  // This shows that `encode` returns.
