@@ -236,7 +236,7 @@ pub spec fn is_encoding<Report: Owned + record of ReportField>(
   bytes: [u8],
   report: Report,
 ) -> Bool {
-  stream.holds(bytes, wire.report_bits(to_draft(report), layout<Report>))
+  wire.is_encoding(bytes, to_draft(report), layout<Report>)
 }
 
 // Whether the bytes are a datagram of just these reports.

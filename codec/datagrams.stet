@@ -6,7 +6,7 @@ import ./cutting { LimitTooSmall }
 import ./draft { Draft, Layout, max_span }
 import ./refusal { Refusal }
 import ./stream { Reader, byte_bits, bytes_join }
-import ./wire { Malformed, bits_deserve, encoding_bits, size_of, takes_no_bytes }
+import ./wire { Malformed, bits_deserve, encoding_bits, is_encoding, size_of, takes_no_bytes }
 
 // A datagram has more than `max_span` deltas that take no bits. Each uses memory, and the bytes
 // don't limit their number, so a peer could otherwise use up all that there is.
@@ -174,7 +174,7 @@ pub fn encode_all(drafts: [Draft], max_bytes: Int, layout: Layout) -> List<List<
 spec fn are_encodings(encodings: [List<u8>], drafts: [Draft], layout: Layout) -> Bool {
   encodings.size == drafts.size and every i, draft in drafts {
     draft.is_valid(layout)
-      and byte_bits(encodings[i]) == encoding_bits(draft, layout)
+      and is_encoding(encodings[i], draft, layout)
       and encodings[i].size == size_of(draft, layout)
   }
 }

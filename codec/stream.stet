@@ -34,11 +34,6 @@ pub spec fn is_padding(bits: [Int]) -> Bool {
   bits.size < 8 and every bit in bits { bit == 0 }
 }
 
-// Whether the bytes hold these bits, and then only padding.
-pub spec fn holds(bytes: [u8], bits: [Int]) -> Bool {
-  bits.is_prefix_of(byte_bits(bytes)) and is_padding(byte_bits(bytes)[bits.size..])
-}
-
 // The bits, and then zeros to the end of the byte.
 pub spec fn padded(bits: [Int]) -> List<Int> {
   opaque
@@ -89,7 +84,7 @@ fn Writer.put_piece(edit self, code: Int, width: Int) {
 
 pub fn Writer.finish(take self) -> List<u8> {
   proved require @has_room(0)
-  claim holds(result, @bits())
+  claim byte_bits(result) == padded(@bits())
 
   var output = take @output
   output.align()

@@ -15,8 +15,8 @@ import ./bounds { Bounds, Width }
 import ./draft { Draft, Layout, Run, arrivals_in, count_arrivals, max_span, packets_in }
 import ./refusal { Field, Refusal, Rule, in_range }
 import ./stream {
-  Reader, Writer, bits_determine_code, byte_bits, code_bits, holds, is_padding,
-  only_zero_has_zero_bits, padded,
+  Reader, Writer, bits_determine_code, byte_bits, code_bits, is_padding, only_zero_has_zero_bits,
+  padded,
 }
 
 // The bytes aren't one whole report. Spare bytes and padding that isn't zero are refused, since
@@ -51,7 +51,7 @@ spec fn deltas_bits(deltas: [Int], bounds: Bounds) -> List<Int> {
   deltas.flat_map(delta => number_bits(delta, bounds))
 }
 
-pub spec fn report_bits(draft: Draft, layout: Layout) -> List<Int> {
+spec fn report_bits(draft: Draft, layout: Layout) -> List<Int> {
   number_bits(draft.first_sequence, layout.first_sequence)
     + number_bits(draft.start_tick, layout.start_tick)
     + number_bits(draft.span, layout.span)
@@ -62,6 +62,10 @@ pub spec fn report_bits(draft: Draft, layout: Layout) -> List<Int> {
 // All the bits of a report's bytes.
 pub spec fn encoding_bits(draft: Draft, layout: Layout) -> List<Int> {
   padded(report_bits(draft, layout))
+}
+
+pub spec fn is_encoding(bytes: [u8], draft: Draft, layout: Layout) -> Bool {
+  byte_bits(bytes) == encoding_bits(draft, layout)
 }
 
 // The size of any report that has this many runs and deltas, which is its fields' widths and a bit
@@ -166,7 +170,7 @@ pub fn encode(draft: Draft, layout: Layout) -> List<u8> fails Refusal {
   // Only a report that keeps the rules becomes bytes, and every such report does.
   claim succeeds == draft.is_valid(layout)
   claim if fails refusal { draft.deserves_first(refusal, layout) }
-  claim if succeeds { holds(result, report_bits(draft, layout)) }
+  claim if succeeds { is_encoding(result, draft, layout) }
 
   // Nothing is sent but the fields, and the rest of the last byte.
   claim if succeeds { result.size == size_of(draft, layout) }
@@ -227,13 +231,11 @@ pub fn decode(bytes: [u8], layout: Layout) -> Draft fails Refusal | Malformed {
 
   // It accepts the encoding of a valid report, and nothing else.
   claim if succeeds {
-    result.is_valid(layout) and holds(bytes, report_bits(result, layout))
+    result.is_valid(layout) and is_encoding(bytes, result, layout)
   }
 
   claim every sent: Draft {
-    if sent.is_valid(layout) and holds(bytes, report_bits(sent, layout)) {
-      succeeds and result == sent
-    }
+    if sent.is_valid(layout) and is_encoding(bytes, sent, layout) { succeeds and result == sent }
   }
 
   // A delta may take no bits, so it's the span that limits the lists, and not the bytes.
