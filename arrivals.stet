@@ -25,6 +25,7 @@ import ./codec/datagrams
 import ./codec/draft
 import ./codec/record { layout, to_draft, to_report, to_reports }
 import ./codec/refusal
+import ./codec/sizes
 import ./codec/stream
 import ./codec/timeline
 import ./codec/wire
@@ -35,7 +36,7 @@ pub type Bounds = bounds.Bounds
 pub type Draft = draft.Draft
 pub type Field = refusal.Field
 pub type Layout = draft.Layout
-pub type LimitTooSmall = cutting.LimitTooSmall
+pub type LimitTooSmall = sizes.LimitTooSmall
 pub type Malformed = wire.Malformed
 pub type Refusal = refusal.Refusal
 pub type Rule = refusal.Rule
@@ -66,7 +67,7 @@ pub fn summarize_all<Report: Owned + record of ReportField>(
   seen: Arrivals,
   max_bytes: Int,
 ) -> List<Report> fails Refusal | LimitTooSmall {
-  spec least = wire.bytes_needed(1, 1, layout<Report>)
+  spec least = sizes.bytes_needed(1, 1, layout<Report>)
 
   claim never panics
   claim terminates
@@ -105,7 +106,7 @@ pub fn encode<Report: Owned + record of ReportField>(report: Report) -> List<u8>
   claim if fails refused { to_draft(report).deserves_first(refused, layout<Report>) }
   claim if succeeds { is_encoding(result, report) }
   claim if succeeds {
-    result.size == wire.size_of(to_draft(report), layout<Report>)
+    result.size == sizes.size_of(to_draft(report), layout<Report>)
   }
 
   wire.encode(to_draft(report), layout<Report>)

@@ -7,6 +7,7 @@ import ./arrivals { Arrivals, Bounds, Draft, Layout, Run }
 import ./codec/cutting { full_start, packets_covered }
 import ./codec/datagrams { are_first_datagrams, are_valid, each_fits }
 import ./codec/record
+import ./codec/sizes { bytes_needed }
 import ./codec/timeline
 import ./codec/wire
 import ./codec/wrapping
@@ -53,8 +54,7 @@ pub proof fn arrivals_read_back(seen: Arrivals, layout: Layout) {
 // The cutting's claims measure a report by its counts. That's exact, so no report ends early.
 pub proof fn counts_give_the_size(draft: Draft, layout: Layout) {
   require draft.is_valid(layout)
-  claim wire.encode(draft, layout).size
-    == wire.bytes_needed(draft.runs.size, draft.deltas.size, layout)
+  claim wire.encode(draft, layout).size == bytes_needed(draft.runs.size, draft.deltas.size, layout)
 }
 
 // Every report has a packet, their spans add up to all of them, and none is longer than the limit.
@@ -68,7 +68,7 @@ pub proof fn reports_keep_to_the_limit(seen: Arrivals, max_bytes: Int, layout: L
 
 // With bounds like README.md's, no arrivals are refused.
 pub proof fn any_arrivals_are_reported(seen: Arrivals, max_bytes: Int, layout: Layout) {
-  require layout.span.has(1), layout.delta.has(0), max_bytes >= wire.bytes_needed(1, 1, layout)
+  require layout.span.has(1), layout.delta.has(0), max_bytes >= bytes_needed(1, 1, layout)
   require seen.first_sequence + seen.ticks.size - 1 <= Int.max_value()
   claim cutting.summarize_all(seen, max_bytes, layout) returns _
 

@@ -6,17 +6,9 @@ import ./bounds { Bounds }
 import ./draft { Draft, Layout }
 import ./refusal { Refusal, in_range }
 import ./runs { are_longest, last_run_length, runs_are_counted, runs_needed, statuses_add_up }
+import ./sizes { LimitTooSmall, bytes_needed, encoded_size, size_of }
 import ./timeline { Arrivals, gaps, last_tick, one_gap_per_arrival, statuses_of }
-import ./wire { bytes_needed, encoded_size, size_of }
 import ./wrapping { any_int, names_range, room_for, sequences_fit, summarize_wrapped, tells }
-
-// The limit would have to be `least` bytes, for a report of one packet that arrived, or for the
-// longest of the reports that were handed over.
-pub data LimitTooSmall { limit: Int, least: Int }
-
-LimitTooSmall is Shown {
-  fn text(self) -> Text { "the limit must be at least {@least} bytes, but is {@limit}" }
-}
 
 // ## Where the cuts go
 

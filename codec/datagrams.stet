@@ -2,11 +2,11 @@
 
 part proofs/datagrams
 
-import ./cutting { LimitTooSmall }
 import ./draft { Draft, Layout, max_span }
 import ./refusal { Refusal }
+import ./sizes { LimitTooSmall, size_of, sizes_of_a_report, takes_no_bytes }
 import ./stream { Reader, byte_bits, bytes_join }
-import ./wire { Malformed, bits_deserve, encoding_bits, is_encoding, size_of, takes_no_bytes }
+import ./wire { Malformed, bits_deserve, encoding_bits, is_encoding }
 
 // A datagram has more than `max_span` deltas that take no bits. Each uses memory, and the bytes
 // don't limit their number, so a peer could otherwise use up all that there is.
@@ -212,7 +212,7 @@ fn fill(drafts: [Draft], encodings: [List<u8>], max_bytes: Int, layout: Layout) 
       may_share(drafts[..i], layout) and datagram.size <= max_bytes
     }
 
-    proof if is_ready { wire.sizes_of_a_report(drafts[i], layout) }
+    proof if is_ready { sizes_of_a_report(drafts[i], layout) }
     free_count += free_deltas(drafts[i], layout)
 
     // A reader couldn't count reports of no bytes, so they don't share.
@@ -265,7 +265,7 @@ pub fn decode_all(datagram: [u8], layout: Layout) -> List<Draft>
     before = reader.remaining()
     proof next_report_comes_next(datagram, drafts, reader.rest(), layout)
     draft = wire.read_encoding(edit reader, layout)
-    proof wire.sizes_of_a_report(draft, layout)
+    proof sizes_of_a_report(draft, layout)
     free_count += free_deltas(draft, layout)
     drafts.push(draft)
     proof next_report_comes_next(datagram, drafts, reader.rest(), layout)

@@ -14,6 +14,7 @@ part proofs/wire
 import ./bounds { Bounds, Width }
 import ./draft { Draft, Layout, Run, arrivals_in, count_arrivals, max_span, packets_in }
 import ./refusal { Field, Refusal, Rule, in_range }
+import ./sizes { deltas_have_widths, runs_have_widths, size_of }
 import ./stream {
   Reader, Writer, bits_determine_code, byte_bits, code_bits, is_padding, only_zero_has_zero_bits,
   padded,
@@ -43,11 +44,11 @@ spec fn run_bits(run: Run<Int>, bounds: Bounds) -> List<Int> {
   code_bits(if run.is_received { 1 } else { 0 }, 1) + number_bits(run.length, bounds)
 }
 
-spec fn runs_bits(runs: [Run<Int>], bounds: Bounds) -> List<Int> {
+pub spec fn runs_bits(runs: [Run<Int>], bounds: Bounds) -> List<Int> {
   runs.flat_map(run => run_bits(run, bounds))
 }
 
-spec fn deltas_bits(deltas: [Int], bounds: Bounds) -> List<Int> {
+pub spec fn deltas_bits(deltas: [Int], bounds: Bounds) -> List<Int> {
   deltas.flat_map(delta => number_bits(delta, bounds))
 }
 
@@ -66,26 +67,6 @@ pub spec fn encoding_bits(draft: Draft, layout: Layout) -> List<Int> {
 
 pub spec fn is_encoding(bytes: [u8], draft: Draft, layout: Layout) -> Bool {
   byte_bits(bytes) == encoding_bits(draft, layout)
-}
-
-// The size of any report that has this many runs and deltas, which is its fields' widths and a bit
-// for each run, rounded up to a byte. Every claim about a size is in terms of this.
-pub spec fn bytes_needed(run_count: Int, delta_count: Int, layout: Layout) -> Int {
-  bits = layout.first_sequence.width()
-    + layout.start_tick.width()
-    + layout.span.width()
-    + run_count * (1 + layout.run_length.width())
-    + delta_count * layout.delta.width()
-  (bits + 7) / 8
-}
-
-pub spec fn size_of(draft: Draft, layout: Layout) -> Int {
-  bytes_needed(draft.runs.size, draft.deltas.size, layout)
-}
-
-// Whether the bounds allow just one report, which has no packets and so takes no bytes.
-pub spec fn takes_no_bytes(layout: Layout) -> Bool {
-  layout.first_sequence.width() == 0 and layout.start_tick.width() == 0 and layout.span.high == 0
 }
 
 // ## When bytes deserve a refusal
@@ -152,16 +133,6 @@ spec fn breaks_runs(
 }
 
 // ## Encoding
-
-// Returns how many bytes a report takes, if it has this many runs and deltas.
-pub fn encoded_size(run_count: Size, delta_count: Size, layout: Layout) -> Int {
-  proved require run_count <= max_span, delta_count <= max_span
-  claim result == bytes_needed(run_count, delta_count, layout)
-
-  header = layout.first_sequence.width() + layout.start_tick.width() + layout.span.width()
-  runs = run_count * (1 + layout.run_length.width())
-  (header + runs + delta_count * layout.delta.width() + 7) / 8
-}
 
 pub fn encode(draft: Draft, layout: Layout) -> List<u8> fails Refusal {
   claim never panics

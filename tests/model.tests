@@ -3,10 +3,11 @@
 // right thing.
 
 import ../codec/bounds { Bounds }
-import ../codec/cutting { LimitTooSmall }
+import ../codec/cutting
 import ../codec/datagrams
 import ../codec/draft { Layout, max_span }
 import ../codec/refusal { Refusal }
+import ../codec/sizes { LimitTooSmall }
 import ../codec/timeline { Arrivals }
 import ../codec/wire
 import ../codec/wrapping

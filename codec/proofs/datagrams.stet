@@ -17,6 +17,6 @@ proof fn next_report_comes_next(bytes: [u8], done: [Draft], rest: [Int], layout:
         }
     }
   } by {
-    if done.size < sent.size { wire.sizes_of_a_report(sent[done.size], layout) }
+    if done.size < sent.size { sizes_of_a_report(sent[done.size], layout) }
   }
 }
