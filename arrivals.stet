@@ -23,6 +23,7 @@ import ./codec/bounds
 import ./codec/cutting
 import ./codec/datagrams
 import ./codec/draft
+import ./codec/encoder
 import ./codec/record { layout, to_draft, to_report, to_reports }
 import ./codec/refusal
 import ./codec/sizes
@@ -109,7 +110,7 @@ pub fn encode<Report: Owned + record of ReportField>(report: Report) -> List<u8>
     result.size == sizes.size_of(to_draft(report), layout<Report>)
   }
 
-  wire.encode(to_draft(report), layout<Report>)
+  encoder.encode(to_draft(report), layout<Report>)
 }
 
 // Returns datagrams of at most `max_bytes`, each of which takes as many of the reports as it can,

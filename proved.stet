@@ -6,6 +6,7 @@ must be proved
 import ./arrivals { Arrivals, Bounds, Draft, Layout, Run }
 import ./codec/cutting { full_start, packets_covered }
 import ./codec/datagrams { are_first_datagrams, are_valid, each_fits }
+import ./codec/encoder
 import ./codec/record
 import ./codec/sizes { bytes_needed }
 import ./codec/timeline
@@ -17,12 +18,12 @@ import ./codec/wrapping
 // Decoding undoes encoding.
 pub proof fn report_reads_back(draft: Draft, layout: Layout) {
   require draft.is_valid(layout)
-  claim wire.decode(wire.encode(draft, layout), layout) == draft
+  claim wire.decode(encoder.encode(draft, layout), layout) == draft
 }
 
 // A law says nothing about a call that doesn't return, such as one that outgrows a List. These do.
 pub proof fn the_codec_returns(draft: Draft, bytes: [u8], layout: Layout) {
-  claim wire.encode(draft, layout) returns _ or wire.encode(draft, layout) fails _
+  claim encoder.encode(draft, layout) returns _ or encoder.encode(draft, layout) fails _
   claim wire.decode(bytes, layout) returns _ or wire.decode(bytes, layout) fails _
 }
 
@@ -46,7 +47,7 @@ pub proof fn the_timeline_returns(seen: Arrivals, draft: Draft, layout: Layout) 
 pub proof fn arrivals_read_back(seen: Arrivals, layout: Layout) {
   require seen.fit(layout)
 
-  spec bytes = wire.encode(timeline.summarize(seen, layout), layout)
+  spec bytes = encoder.encode(timeline.summarize(seen, layout), layout)
 
   claim timeline.expand(wire.decode(bytes, layout), layout) == seen
 }
@@ -54,14 +55,15 @@ pub proof fn arrivals_read_back(seen: Arrivals, layout: Layout) {
 // The cutting's claims measure a report by its counts. That's exact, so no report ends early.
 pub proof fn counts_give_the_size(draft: Draft, layout: Layout) {
   require draft.is_valid(layout)
-  claim wire.encode(draft, layout).size == bytes_needed(draft.runs.size, draft.deltas.size, layout)
+  claim encoder.encode(draft, layout).size
+    == bytes_needed(draft.runs.size, draft.deltas.size, layout)
 }
 
 // Every report has a packet, their spans add up to all of them, and none is longer than the limit.
 pub proof fn reports_keep_to_the_limit(seen: Arrivals, max_bytes: Int, layout: Layout) {
   claim if cutting.summarize_all(seen, max_bytes, layout) returns drafts {
     drafts.sum(draft => draft.span) == seen.ticks.size and every draft in drafts {
-      draft.span >= 1 and wire.encode(draft, layout).size <= max_bytes
+      draft.span >= 1 and encoder.encode(draft, layout).size <= max_bytes
     }
   }
 }
@@ -97,7 +99,7 @@ pub proof fn any_report_reads_back(
           full_start(seen, at, span, layout) - tick_hint,
           layout.start_tick,
         ) {
-      received = wire.decode(wire.encode(drafts[index], layout), layout)
+      received = wire.decode(encoder.encode(drafts[index], layout), layout)
       told = wrapping.expand_near(received, sequence_hint, tick_hint, layout)
       told.first_sequence == seen.first_sequence + at and told.ticks == seen.ticks[at..at + span]
     }
@@ -140,7 +142,7 @@ pub proof fn suggested_hints_read_back(
   claim if cutting.summarize_all(seen, max_bytes, layout) returns drafts and index < drafts.size {
     at = packets_covered(drafts[..index])
     span = drafts[index].span
-    received = wire.decode(wire.encode(drafts[index], layout), layout)
+    received = wire.decode(encoder.encode(drafts[index], layout), layout)
     told = wrapping.expand_near(received, last_sent, tick_hint, layout)
     told.first_sequence == seen.first_sequence + at and told.ticks == seen.ticks[at..at + span]
   } by {

@@ -3,6 +3,7 @@
 part proofs/datagrams
 
 import ./draft { Draft, Layout, max_span }
+import ./encoder
 import ./refusal { Refusal }
 import ./sizes { LimitTooSmall, size_of, sizes_of_a_report, takes_no_bytes }
 import ./stream { Reader, byte_bits, bytes_join }
@@ -188,7 +189,7 @@ fn encode_each(drafts: [Draft], layout: Layout) -> List<List<u8>> fails Refusal 
   for i, draft in drafts {
     invariant are_encodings(encodings, drafts[..i], layout)
 
-    encodings.push(wire.encode(draft, layout))
+    encodings.push(encoder.encode(draft, layout))
   }
 
   encodings

@@ -2,7 +2,7 @@ import ./bounds { Bounds }
 import ./samples { lost, received, sample, small_layout }
 
 test "the first report that's damaged gives the refusal" {
-  good = wire.encode(sample(), small_layout)
+  good = encoder.encode(sample(), small_layout)
   bad_span: List<u8> = [0x00, 0xf0, 0x01]
   bad_padding: List<u8> = [0x00, 0x00, 0x80]
   expect decode_all(concat([good, bad_span, bad_padding]), small_layout) fails Refusal(refusal)
@@ -56,7 +56,7 @@ test "a datagram has at most a widest span of deltas that take no bits" {
   datagrams = encode_all(drafts, 1_200, widest_layout)
   expect counts_read(datagrams, widest_layout) == [3, 2]
 
-  one_more = datagrams[0] + wire.encode(all_received(1), widest_layout)
+  one_more = datagrams[0] + encoder.encode(all_received(1), widest_layout)
   expect decode_all(one_more, widest_layout) fails TooManyArrivals(refusal)
     and "{refusal}" == "the datagram has more than 1048576 arrivals"
 }

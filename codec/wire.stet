@@ -14,10 +14,8 @@ part proofs/wire
 import ./bounds { Bounds, Width }
 import ./draft { Draft, Layout, Run, arrivals_in, count_arrivals, max_span, packets_in }
 import ./refusal { Field, Refusal, Rule, in_range }
-import ./sizes { deltas_have_widths, runs_have_widths, size_of }
 import ./stream {
-  Reader, Writer, bits_determine_code, byte_bits, code_bits, is_padding, only_zero_has_zero_bits,
-  padded,
+  Reader, bits_determine_code, byte_bits, code_bits, is_padding, only_zero_has_zero_bits, padded,
 }
 
 // The bytes aren't one whole report. Spare bytes and padding that isn't zero are refused, since
@@ -36,7 +34,7 @@ Malformed is Shown {
 
 // ## The format
 
-spec fn number_bits(value: Int, bounds: Bounds) -> List<Int> {
+pub spec fn number_bits(value: Int, bounds: Bounds) -> List<Int> {
   code_bits(value - bounds.low, bounds.width())
 }
 
@@ -130,66 +128,6 @@ spec fn breaks_runs(
         and runs.last() is some(last)
         and packets_in(runs) - last.length < span < packets_in(runs)
     }
-}
-
-// ## Encoding
-
-pub fn encode(draft: Draft, layout: Layout) -> List<u8> fails Refusal {
-  claim never panics
-  claim terminates
-
-  // Only a report that keeps the rules becomes bytes, and every such report does.
-  claim succeeds == draft.is_valid(layout)
-  claim if fails refusal { draft.deserves_first(refusal, layout) }
-  claim if succeeds { is_encoding(result, draft, layout) }
-
-  // Nothing is sent but the fields, and the rest of the last byte.
-  claim if succeeds { result.size == size_of(draft, layout) }
-
-  draft.check(layout)
-  proof runs_have_widths(draft.runs, layout.run_length)
-  proof deltas_have_widths(draft.deltas, layout.delta)
-
-  var writer = Writer.new()
-  put_number(edit writer, draft.first_sequence, layout.first_sequence)
-  put_number(edit writer, draft.start_tick, layout.start_tick)
-  put_number(edit writer, draft.span, layout.span)
-  put_runs(edit writer, draft.runs, layout.run_length)
-  put_deltas(edit writer, draft.deltas, layout.delta)
-  writer.finish()
-}
-
-fn put_number(edit writer: Writer, value: Int, bounds: Bounds) {
-  proved require bounds.has(value), writer.has_room(64)
-  claim writer.bits() == (old writer).bits() + number_bits(value, bounds)
-
-  writer.put(bounds.to_code(value), bounds.width())
-}
-
-fn put_runs(edit writer: Writer, runs: [Run<Int>], bounds: Bounds) {
-  proved require every run in runs { bounds.has(run.length) }
-  proved require writer.has_room(65 * runs.size)
-  claim writer.bits() == (old writer).bits() + runs_bits(runs, bounds)
-
-  for i, run in runs {
-    invariant writer.bits() == (old writer).bits() + runs_bits(runs[..i], bounds)
-    invariant writer.has_room(65 * (runs.size - i))  // This shows that `encode` returns.
-
-    writer.put(u64(run.is_received), 1)
-    put_number(edit writer, run.length, bounds)
-  }
-}
-
-fn put_deltas(edit writer: Writer, deltas: [Int], bounds: Bounds) {
-  proved require every delta in deltas { bounds.has(delta) }
-  proved require writer.has_room(64 * deltas.size)
-  claim writer.bits() == (old writer).bits() + deltas_bits(deltas, bounds)
-
-  for i, delta in deltas {
-    invariant writer.has_room(64 * (deltas.size - i))  // This shows that `encode` returns.
-
-    put_number(edit writer, delta, bounds)
-  }
 }
 
 // ## Decoding

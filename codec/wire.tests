@@ -1,3 +1,4 @@
+import ./encoder { encode }
 import ./samples { lost, received, sample, small_layout }
 
 // Packs 0s and 1s that are written in the order that they're sent. Spaces are ignored.

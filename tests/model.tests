@@ -6,6 +6,7 @@ import ../codec/bounds { Bounds }
 import ../codec/cutting
 import ../codec/datagrams
 import ../codec/draft { Layout, max_span }
+import ../codec/encoder
 import ../codec/refusal { Refusal }
 import ../codec/sizes { LimitTooSmall }
 import ../codec/timeline { Arrivals }
@@ -94,7 +95,7 @@ test "any arrivals have the plain version's bytes, and read back" (
     delta: around(gaps.min() else 0, gaps.max() else 0, slack[2]),
   }
 
-  bytes = wire.encode(timeline.summarize(seen, layout), layout)
+  bytes = encoder.encode(timeline.summarize(seen, layout), layout)
   expect bytes == plain_encode(seen, layout)
   expect timeline.expand(wire.decode(bytes, layout), layout) == seen
 }
@@ -113,7 +114,7 @@ test "every two bytes are refused, or are what their report encodes to" {
     bytes = u16(number).le_bytes()
     draft = wire.decode(bytes, layout) catch _ { continue }
     expect draft.runs.sum(run => run.length) == draft.span
-    expect wire.encode(draft, layout) == bytes[..]
+    expect encoder.encode(draft, layout) == bytes[..]
     accepted += 1
   }
 
@@ -195,7 +196,7 @@ fn expect_plain_reports(seen: Arrivals, max_bytes: Int, layout: Layout) {
     return
   }
 
-  sent = cutting.summarize_all(seen, max_bytes, layout).map(draft => wire.encode(draft, layout))
+  sent = cutting.summarize_all(seen, max_bytes, layout).map(draft => encoder.encode(draft, layout))
   expect sent == pieces.map(piece => plain_encode(plain_wrap(piece, layout), layout))
 
   // Each report is read alone, with the furthest hints that are under half a cycle away.
