@@ -19,6 +19,7 @@ pub module
 must be proved
 must only panic explicitly
 
+import ./codec/blame
 import ./codec/bounds
 import ./codec/cutting
 import ./codec/datagrams
@@ -150,7 +151,7 @@ pub fn decode<Report: Owned + record of ReportField>(bytes: [u8]) -> Report
   }
 
   claim if fails Refusal(refused) {
-    wire.bits_deserve(stream.byte_bits(bytes), refused, layout<Report>)
+    blame.bits_deserve(stream.byte_bits(bytes), refused, layout<Report>)
   }
 
   to_report<Report>(wire.decode(bytes, layout<Report>))

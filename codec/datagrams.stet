@@ -2,12 +2,13 @@
 
 part proofs/datagrams
 
+import ./blame { bits_deserve }
 import ./draft { Draft, Layout, max_span }
 import ./encoder
 import ./refusal { Refusal }
 import ./sizes { LimitTooSmall, size_of, sizes_of_a_report, takes_no_bytes }
 import ./stream { Reader, byte_bits, bytes_join }
-import ./wire { Malformed, bits_deserve, encoding_bits, is_encoding }
+import ./wire { Malformed, encoding_bits, is_encoding }
 
 // A datagram has more than `max_span` deltas that take no bits. Each uses memory, and the bytes
 // don't limit their number, so a peer could otherwise use up all that there is.

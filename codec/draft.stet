@@ -43,12 +43,16 @@ pub spec fn arrivals_in(runs: [Run<Int>]) -> Int {
   runs.sum(run => if run.is_received { run.length } else { 0 })
 }
 
+pub spec fn runs_are_within(runs: [Run<Int>], bounds: Bounds) -> Bool {
+  every run in runs { bounds.has(run.length) }
+}
+
 // Whether every number is within its bounds.
 pub spec fn Draft.is_within(self, layout: Layout) -> Bool {
   layout.first_sequence.has(@first_sequence)
     and layout.start_tick.has(@start_tick)
     and layout.span.has(@span)
-    and (every run in @runs { layout.run_length.has(run.length) })
+    and runs_are_within(@runs, layout.run_length)
     and every delta in @deltas { layout.delta.has(delta) }
 }
 

@@ -1,7 +1,7 @@
 // Writes one report, in the format that wire.stet describes.
 
 import ./bounds { Bounds }
-import ./draft { Draft, Layout, Run }
+import ./draft { Draft, Layout, Run, runs_are_within }
 import ./refusal { Refusal }
 import ./sizes { deltas_have_widths, runs_have_widths, size_of }
 import ./stream { Writer }
@@ -40,7 +40,7 @@ fn put_number(edit writer: Writer, value: Int, bounds: Bounds) {
 }
 
 fn put_runs(edit writer: Writer, runs: [Run<Int>], bounds: Bounds) {
-  proved require every run in runs { bounds.has(run.length) }
+  proved require runs_are_within(runs, bounds)
   proved require writer.has_room(65 * runs.size)
   claim writer.bits() == (old writer).bits() + runs_bits(runs, bounds)
 

@@ -11,9 +11,13 @@
 
 part proofs/wire
 
+import ./blame {
+  bits_deserve, blame_delta, blame_first_sequence, blame_runs, blame_span, blame_start_tick,
+  breaks_range, breaks_runs,
+}
 import ./bounds { Bounds, Width }
-import ./draft { Draft, Layout, Run, arrivals_in, count_arrivals, max_span, packets_in }
-import ./refusal { Field, Refusal, Rule, in_range }
+import ./draft { Draft, Layout, Run, count_arrivals, max_span, packets_in, runs_are_within }
+import ./refusal { Field, Refusal, in_range }
 import ./stream {
   Reader, bits_determine_code, byte_bits, code_bits, is_padding, only_zero_has_zero_bits, padded,
 }
@@ -50,7 +54,7 @@ pub spec fn deltas_bits(deltas: [Int], bounds: Bounds) -> List<Int> {
   deltas.flat_map(delta => number_bits(delta, bounds))
 }
 
-spec fn report_bits(draft: Draft, layout: Layout) -> List<Int> {
+pub spec fn report_bits(draft: Draft, layout: Layout) -> List<Int> {
   number_bits(draft.first_sequence, layout.first_sequence)
     + number_bits(draft.start_tick, layout.start_tick)
     + number_bits(draft.span, layout.span)
@@ -65,69 +69,6 @@ pub spec fn encoding_bits(draft: Draft, layout: Layout) -> List<Int> {
 
 pub spec fn is_encoding(bytes: [u8], draft: Draft, layout: Layout) -> Bool {
   byte_bits(bytes) == encoding_bits(draft, layout)
-}
-
-// ## When bytes deserve a refusal
-
-// Whether the refusal is true of these bits, and they break no rule before the one that it names.
-pub spec fn bits_deserve(bits: [Int], refusal: Refusal, layout: Layout) -> Bool {
-  any so_far: Draft { leads_to(so_far, refusal, bits, layout) }
-}
-
-// Whether the bits start with the fields of `so_far` that come before the refused one, and what's
-// next breaks the rule. Its lists have just the items that come before.
-spec fn leads_to(so_far: Draft, refusal: Refusal, bits: [Int], layout: Layout) -> Bool {
-  first_sequence = number_bits(so_far.first_sequence, layout.first_sequence)
-  start_tick = number_bits(so_far.start_tick, layout.start_tick)
-  header = first_sequence + start_tick + number_bits(so_far.span, layout.span)
-
-  so_far.is_within(layout) and match refusal.field {
-    :first_sequence => breaks_range(bits, [], refusal.rule, layout.first_sequence)
-    :start_tick => breaks_range(bits, first_sequence, refusal.rule, layout.start_tick)
-    :span => breaks_range(bits, first_sequence + start_tick, refusal.rule, layout.span)
-    :run_length(_) | :runs => header.is_prefix_of(bits)
-      and breaks_runs(bits[header.size..], so_far.runs, refusal, so_far.span, layout.run_length)
-    :deltas => false  // The runs say how many to read.
-    :delta(i) => packets_in(so_far.runs) == so_far.span
-      and i == so_far.deltas.size
-      and i < arrivals_in(so_far.runs)
-      and breaks_range(bits, report_bits(so_far, layout), refusal.rule, layout.delta)
-  }
-}
-
-// Whether the bits start with `before`, and then have the number that the rule quotes, which is out
-// of range.
-spec fn breaks_range(bits: [Int], before: [Int], rule: Rule, bounds: Bounds) -> Bool {
-  rule is :in_range(broken, found)
-    and broken == bounds
-    and bounds.high < found < bounds.low + (1 << bounds.width())
-    and (before + number_bits(found, bounds)).is_prefix_of(bits)
-}
-
-// Whether the bits start with these runs, and either the next one's length is out of range, or the
-// last one overshoots the span.
-spec fn breaks_runs(
-  bits: [Int],
-  runs: [Run<Int>],
-  refusal: Refusal,
-  span: Int,
-  bounds: Bounds,
-) -> Bool {
-  before = runs_bits(runs, bounds)
-
-  before.is_prefix_of(bits)
-    and if refusal.field is :run_length(i) {
-      i == runs.size
-        and packets_in(runs) < span
-        and before.size < bits.size
-        and breaks_range(bits[before.size + 1..], [], refusal.rule, bounds)
-    } else {
-      refusal.field is :runs
-        and refusal.rule is :add_up_to_span(quoted)
-        and quoted == span
-        and runs.last() is some(last)
-        and packets_in(runs) - last.length < span < packets_in(runs)
-    }
 }
 
 // ## Decoding
@@ -280,11 +221,12 @@ fn read_run(edit reader: Reader, bounds: Bounds, index: Size) -> Run<Int> {
 fn read_runs(edit reader: Reader, span: Int, bounds: Bounds) -> List<Run<Int>> {
   require span >= 0, bounds.low == 1
   claim if succeeds {
-    are_within(result, bounds) and (old reader).rest() == runs_bits(result, bounds) + reader.rest()
+    runs_are_within(result, bounds)
+      and (old reader).rest() == runs_bits(result, bounds) + reader.rest()
   }
 
   claim every sent: List<Run<Int>> {
-    if are_within(sent, bounds)
+    if runs_are_within(sent, bounds)
         and packets_in(sent) == span
         and runs_bits(sent, bounds).is_prefix_of((old reader).rest()) {
       succeeds and result == sent
@@ -295,7 +237,8 @@ fn read_runs(edit reader: Reader, span: Int, bounds: Bounds) -> List<Run<Int>> {
   claim if succeeds and result.last() is some(last) { packets_in(result) - last.length < span }
   claim if fails Refusal(refusal) {
     refusal.field is :run_length(_) and any before: List<Run<Int>> {
-      are_within(before, bounds) and breaks_runs((old reader).rest(), before, refusal, span, bounds)
+      runs_are_within(before, bounds)
+        and breaks_runs((old reader).rest(), before, refusal, span, bounds)
     }
   }
 
@@ -303,10 +246,10 @@ fn read_runs(edit reader: Reader, span: Int, bounds: Bounds) -> List<Run<Int>> {
   while uncovered > 0 {
     decreases uncovered
 
-    invariant are_within(runs, bounds) and uncovered == span - packets_in(runs)
+    invariant runs_are_within(runs, bounds) and uncovered == span - packets_in(runs)
     invariant (old reader).rest() == runs_bits(runs, bounds) + reader.rest()
     invariant every sent: List<Run<Int>> {
-      if are_within(sent, bounds)
+      if runs_are_within(sent, bounds)
           and packets_in(sent) == span
           and runs_bits(sent, bounds).is_prefix_of((old reader).rest()) {
         runs.is_prefix_of(sent)
@@ -321,10 +264,6 @@ fn read_runs(edit reader: Reader, span: Int, bounds: Bounds) -> List<Run<Int>> {
 
   proof next_run_comes_next(runs, reader.rest(), bounds)
   runs
-}
-
-spec fn are_within(runs: [Run<Int>], bounds: Bounds) -> Bool {
-  every run in runs { bounds.has(run.length) }
 }
 
 fn read_deltas(edit reader: Reader, count: Int, bounds: Bounds) -> List<Int> {
