@@ -23,6 +23,7 @@ import ./codec/blame
 import ./codec/bounds
 import ./codec/cutting
 import ./codec/datagrams
+import ./codec/decoder
 import ./codec/draft
 import ./codec/encoder
 import ./codec/record { layout, to_draft, to_report, to_reports }
@@ -39,7 +40,7 @@ pub type Draft = draft.Draft
 pub type Field = refusal.Field
 pub type Layout = draft.Layout
 pub type LimitTooSmall = sizes.LimitTooSmall
-pub type Malformed = wire.Malformed
+pub type Malformed = decoder.Malformed
 pub type Refusal = refusal.Refusal
 pub type Rule = refusal.Rule
 pub type Run<Length> = draft.Run<Length>
@@ -154,7 +155,7 @@ pub fn decode<Report: Owned + record of ReportField>(bytes: [u8]) -> Report
     blame.bits_deserve(stream.byte_bits(bytes), refused, layout<Report>)
   }
 
-  to_report<Report>(wire.decode(bytes, layout<Report>))
+  to_report<Report>(decoder.decode(bytes, layout<Report>))
 }
 
 // Returns a datagram's reports, in order. If one is damaged or cut short, they're all refused. So

@@ -6,11 +6,11 @@ must be proved
 import ./arrivals { Arrivals, Bounds, Draft, Layout, Run }
 import ./codec/cutting { full_start, packets_covered }
 import ./codec/datagrams { are_first_datagrams, are_valid, each_fits }
+import ./codec/decoder
 import ./codec/encoder
 import ./codec/record
 import ./codec/sizes { bytes_needed }
 import ./codec/timeline
-import ./codec/wire
 import ./codec/wrapping
 
 // ## For any bounds
@@ -18,13 +18,13 @@ import ./codec/wrapping
 // Decoding undoes encoding.
 pub proof fn report_reads_back(draft: Draft, layout: Layout) {
   require draft.is_valid(layout)
-  claim wire.decode(encoder.encode(draft, layout), layout) == draft
+  claim decoder.decode(encoder.encode(draft, layout), layout) == draft
 }
 
 // A law says nothing about a call that doesn't return, such as one that outgrows a List. These do.
 pub proof fn the_codec_returns(draft: Draft, bytes: [u8], layout: Layout) {
   claim encoder.encode(draft, layout) returns _ or encoder.encode(draft, layout) fails _
-  claim wire.decode(bytes, layout) returns _ or wire.decode(bytes, layout) fails _
+  claim decoder.decode(bytes, layout) returns _ or decoder.decode(bytes, layout) fails _
 }
 
 pub proof fn the_datagram_calls_return(
@@ -49,7 +49,7 @@ pub proof fn arrivals_read_back(seen: Arrivals, layout: Layout) {
 
   spec bytes = encoder.encode(timeline.summarize(seen, layout), layout)
 
-  claim timeline.expand(wire.decode(bytes, layout), layout) == seen
+  claim timeline.expand(decoder.decode(bytes, layout), layout) == seen
 }
 
 // The cutting's claims measure a report by its counts. That's exact, so no report ends early.
@@ -99,7 +99,7 @@ pub proof fn any_report_reads_back(
           full_start(seen, at, span, layout) - tick_hint,
           layout.start_tick,
         ) {
-      received = wire.decode(encoder.encode(drafts[index], layout), layout)
+      received = decoder.decode(encoder.encode(drafts[index], layout), layout)
       told = wrapping.expand_near(received, sequence_hint, tick_hint, layout)
       told.first_sequence == seen.first_sequence + at and told.ticks == seen.ticks[at..at + span]
     }
@@ -142,7 +142,7 @@ pub proof fn suggested_hints_read_back(
   claim if cutting.summarize_all(seen, max_bytes, layout) returns drafts and index < drafts.size {
     at = packets_covered(drafts[..index])
     span = drafts[index].span
-    received = wire.decode(encoder.encode(drafts[index], layout), layout)
+    received = decoder.decode(encoder.encode(drafts[index], layout), layout)
     told = wrapping.expand_near(received, last_sent, tick_hint, layout)
     told.first_sequence == seen.first_sequence + at and told.ticks == seen.ticks[at..at + span]
   } by {

@@ -3,12 +3,13 @@
 part proofs/datagrams
 
 import ./blame { bits_deserve }
+import ./decoder { Malformed, read_encoding }
 import ./draft { Draft, Layout, max_span }
 import ./encoder
 import ./refusal { Refusal }
 import ./sizes { LimitTooSmall, size_of, sizes_of_a_report, takes_no_bytes }
 import ./stream { Reader, byte_bits, bytes_join }
-import ./wire { Malformed, encoding_bits, is_encoding }
+import ./wire { encoding_bits, is_encoding }
 
 // A datagram has more than `max_span` deltas that take no bits. Each uses memory, and the bytes
 // don't limit their number, so a peer could otherwise use up all that there is.
@@ -266,7 +267,7 @@ pub fn decode_all(datagram: [u8], layout: Layout) -> List<Draft>
 
     before = reader.remaining()
     proof next_report_comes_next(datagram, drafts, reader.rest(), layout)
-    draft = wire.read_encoding(edit reader, layout)
+    draft = read_encoding(edit reader, layout)
     proof sizes_of_a_report(draft, layout)
     free_count += free_deltas(draft, layout)
     drafts.push(draft)

@@ -26,3 +26,19 @@ pub fn sample() -> Draft {
     deltas: [0, 10, -2],
   }
 }
+
+// Packs 0s and 1s that are written in the order that they're sent. Spaces are ignored.
+pub fn packed(picture: Str) -> List<u8> {
+  bits = picture.bytes.filter(digit => digit != ' ')
+  var bytes = List.filled((bits.size + 7) / 8, u8(0))
+  for i, digit in bits {
+    if digit == '1' { bytes[i / 8] |= u8(1) << (i % 8) }
+  }
+
+  bytes
+}
+
+// The sample's fields, worked by hand. Each number has its lowest bit on the left.
+pub const sample_header = "10100101 1100 01100"
+pub const sample_runs = "1 100  0 010  1 000"
+pub const sample_deltas = "0100 0011 0000"

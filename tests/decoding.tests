@@ -3,10 +3,10 @@
 
 import ../codec/bounds { Bounds }
 import ../codec/datagrams { TooManyArrivals }
+import ../codec/decoder { Malformed }
 import ../codec/draft { Draft, Layout, Run }
 import ../codec/refusal { Field, Refusal }
 import ../codec/samples { sample, small_layout }
-import ../codec/wire { Malformed }
 
 type Outcome = accepted(List<Draft>) | refused(Refusal) | malformed(Malformed)
 
@@ -100,7 +100,7 @@ fn expect_plain_datagram(bytes: [u8], layout: Layout) {
 
 // Returns what both readers made of the bytes.
 fn agreed_outcome(bytes: [u8], layout: Layout) -> Outcome {
-  outcome = outcome_of(() => [wire.decode(bytes, layout)])
+  outcome = outcome_of(() => [decoder.decode(bytes, layout)])
   expect outcome == outcome_of(() => [plain_decode(bytes, layout)])
   outcome
 }

@@ -5,12 +5,12 @@
 import ../codec/bounds { Bounds }
 import ../codec/cutting
 import ../codec/datagrams
+import ../codec/decoder
 import ../codec/draft { Layout, max_span }
 import ../codec/encoder
 import ../codec/refusal { Refusal }
 import ../codec/sizes { LimitTooSmall }
 import ../codec/timeline { Arrivals }
-import ../codec/wire
 import ../codec/wrapping
 
 // Adds a number's bits, doubling until there are enough codes for its range.
@@ -97,7 +97,7 @@ test "any arrivals have the plain version's bytes, and read back" (
 
   bytes = encoder.encode(timeline.summarize(seen, layout), layout)
   expect bytes == plain_encode(seen, layout)
-  expect timeline.expand(wire.decode(bytes, layout), layout) == seen
+  expect timeline.expand(decoder.decode(bytes, layout), layout) == seen
 }
 
 test "every two bytes are refused, or are what their report encodes to" {
@@ -112,7 +112,7 @@ test "every two bytes are refused, or are what their report encodes to" {
   var accepted = 0
   for number in 0..1 << 16 {
     bytes = u16(number).le_bytes()
-    draft = wire.decode(bytes, layout) catch _ { continue }
+    draft = decoder.decode(bytes, layout) catch _ { continue }
     expect draft.runs.sum(run => run.length) == draft.span
     expect encoder.encode(draft, layout) == bytes[..]
     accepted += 1
@@ -205,7 +205,7 @@ fn expect_plain_reports(seen: Arrivals, max_bytes: Int, layout: Layout) {
     for side in [-1, 1] {
       sequence_hint = piece.first_sequence + side * ((cycle_of(layout.first_sequence) - 1) / 2)
       tick_hint = piece.start_tick - side * ((cycle_of(layout.start_tick) - 1) / 2)
-      expect wrapping.expand_near(wire.decode(sent[i], layout), sequence_hint, tick_hint, layout)
+      expect wrapping.expand_near(decoder.decode(sent[i], layout), sequence_hint, tick_hint, layout)
         == piece
     }
   }

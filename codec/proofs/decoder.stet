@@ -1,6 +1,6 @@
 // Why a decoder can tell where the runs end, with no count.
 
-part of wire
+part of decoder
 
 // Every run has a packet. So if the runs that have been read start those that were sent, either
 // they're all of them, or they cover fewer packets and the next one's bits come next.
