@@ -11,16 +11,22 @@ import ./sizes { LimitTooSmall, size_of, sizes_of_a_report, takes_no_bytes }
 import ./stream { Reader, byte_bits, bytes_join }
 import ./wire { encoding_bits, is_encoding }
 
-// A datagram has more than `max_span` deltas that take no bits. Each uses memory, and the bytes
-// don't limit their number, so a peer could otherwise use up all that there is.
+// The most deltas that take no bits that a datagram may have. Each uses memory, and the bytes don't
+// limit their number, so a peer could otherwise use up all that there is. It can't be less than
+// `max_span`, or some valid report would fit in no datagram.
+const max_zero_width_deltas = max_span
+
+// A datagram has more than `max_zero_width_deltas`.
 pub data TooManyArrivals {}
 
 TooManyArrivals is Shown {
-  fn text(self) -> Text { "the datagram has more than {max_span} arrivals" }
+  fn text(self) -> Text {
+    "the datagram has more than {max_zero_width_deltas} arrivals"
+  }
 }
 
 // Returns how many of a report's deltas take no bits.
-fn free_deltas(draft: Draft, layout: Layout) -> Int {
+fn zero_width_deltas(draft: Draft, layout: Layout) -> Int {
   if layout.delta.width() == 0 { draft.deltas.size } else { 0 }
 }
 
@@ -34,13 +40,14 @@ pub spec fn are_valid(drafts: [Draft], layout: Layout) -> Bool {
   every draft in drafts { draft.is_valid(layout) }
 }
 
-spec fn free_deltas_in(drafts: [Draft], layout: Layout) -> Int {
+spec fn zero_width_deltas_in(drafts: [Draft], layout: Layout) -> Int {
   if layout.delta.width() == 0 { drafts.sum(draft => draft.deltas.size) } else { 0 }
 }
 
 // Whether a reader can count these reports, and hold them. Under most bounds, it always can.
 spec fn may_share(drafts: [Draft], layout: Layout) -> Bool {
-  (drafts.size <= 1 or not takes_no_bytes(layout)) and free_deltas_in(drafts, layout) <= max_span
+  (drafts.size <= 1 or not takes_no_bytes(layout))
+    and zero_width_deltas_in(drafts, layout) <= max_zero_width_deltas
 }
 
 // Whether the bytes are a datagram of just these reports.
@@ -133,7 +140,8 @@ pub spec fn datagram_deserves(bytes: [u8], refusal: Refusal, layout: Layout) -> 
 // Whether the bytes start with whole reports that have too many deltas of no bits.
 pub spec fn has_too_many(bytes: [u8], layout: Layout) -> Bool {
   any drafts: List<Draft> {
-    starts_with_reports(bytes, drafts, layout) and free_deltas_in(drafts, layout) > max_span
+    starts_with_reports(bytes, drafts, layout)
+      and zero_width_deltas_in(drafts, layout) > max_zero_width_deltas
   }
 }
 
@@ -207,19 +215,19 @@ fn fill(drafts: [Draft], encodings: [List<u8>], max_bytes: Int, layout: Layout) 
   claim 1 <= result.1 <= drafts.size
   claim if is_ready { is_filled(result.0, result.1, drafts, max_bytes, layout) }
 
-  var datagram = List<u8>(), free_count = 0
+  var datagram = List<u8>(), zero_width_count = 0
   for i, bytes in encodings {
-    invariant free_count == free_deltas_in(drafts[..i], layout)
+    invariant zero_width_count == zero_width_deltas_in(drafts[..i], layout)
     invariant if is_ready { byte_bits(datagram) == joined_bits(drafts[..i], layout) }
     invariant if is_ready and i > 0 {
       may_share(drafts[..i], layout) and datagram.size <= max_bytes
     }
 
     proof if is_ready { sizes_of_a_report(drafts[i], layout) }
-    free_count += free_deltas(drafts[i], layout)
+    zero_width_count += zero_width_deltas(drafts[i], layout)
 
     // A reader couldn't count reports of no bytes, so they don't share.
-    may_join = not bytes.is_empty() and free_count <= max_span
+    may_join = not bytes.is_empty() and zero_width_count <= max_zero_width_deltas
     if i > 0 and (not may_join or datagram.size + bytes.size > max_bytes) { return (datagram, i) }
     proof bytes_join(datagram, bytes)
     datagram.extend(bytes)
@@ -243,22 +251,24 @@ pub fn decode_all(datagram: [u8], layout: Layout) -> List<Draft>
 
   // A peer can't make it hold much more than it sent.
   claim if succeeds {
-    result.sum(draft => draft.runs.size + draft.deltas.size) <= 8 * datagram.size + max_span
+    result.sum(draft => draft.runs.size + draft.deltas.size)
+      <= 8 * datagram.size + max_zero_width_deltas
   }
 
   claim if fails Refusal(refusal) { datagram_deserves(datagram, refusal, layout) }
   claim if fails TooManyArrivals(_) { has_too_many(datagram, layout) }
 
-  var reader = Reader.new(datagram), drafts = List<Draft>(), free_count = 0
+  var reader = Reader.new(datagram), drafts = List<Draft>(), zero_width_count = 0
   loop {
     decreases reader.remaining()
 
     invariant are_valid(drafts, layout) and reader.rest().size % 8 == 0
     invariant byte_bits(datagram) == joined_bits(drafts, layout) + reader.rest()
-    invariant free_count == free_deltas_in(drafts, layout) and 0 <= free_count <= max_span
+    invariant zero_width_count == zero_width_deltas_in(drafts, layout)
+      and 0 <= zero_width_count <= max_zero_width_deltas
     invariant drafts.is_empty() or not takes_no_bytes(layout)
     invariant drafts.sum(draft => draft.runs.size + draft.deltas.size)
-      <= joined_bits(drafts, layout).size + free_count
+      <= joined_bits(drafts, layout).size + zero_width_count
     invariant every sent: List<Draft> {
       if is_datagram(datagram, sent, layout) {
         drafts.is_prefix_of(sent) and drafts.size < sent.size
@@ -269,10 +279,10 @@ pub fn decode_all(datagram: [u8], layout: Layout) -> List<Draft>
     proof next_report_comes_next(datagram, drafts, reader.rest(), layout)
     draft = read_encoding(edit reader, layout)
     proof sizes_of_a_report(draft, layout)
-    free_count += free_deltas(draft, layout)
+    zero_width_count += zero_width_deltas(draft, layout)
     drafts.push(draft)
     proof next_report_comes_next(datagram, drafts, reader.rest(), layout)
-    if free_count > max_span { fail TooManyArrivals {} }
+    if zero_width_count > max_zero_width_deltas { fail TooManyArrivals {} }
     if reader.remaining() == 0 { return drafts }
 
     // If the bounds give a report no bytes, no number of them would reach the end.

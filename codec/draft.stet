@@ -23,9 +23,11 @@ pub data Draft {
 }
 
 // The highest upper bound that `span` may have. A few bytes can stand for a whole span, so this is
-// what limits the memory that a peer can make `decode` and `expand` use. It's more than a tenth of
-// a second of full-size packets at 100 Gbit/s. The limit is on the declaration, and not on each
-// call, so that every report within the declared bounds can still be decoded.
+// what limits the memory that a peer can make one report use. It's more than a tenth of a second of
+// full-size packets at 100 Gbit/s. A declaration that passes it stops the build, so that any one
+// report within the declared bounds can be decoded.
+//
+// It also sets a limit that is checked on each call, `max_zero_width_deltas` in datagrams.stet.
 pub const max_span = 1 << 20
 
 // The declared bounds of each field.

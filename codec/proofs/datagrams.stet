@@ -8,7 +8,7 @@ proof fn next_report_comes_next(bytes: [u8], done: [Draft], rest: [Int], layout:
   require byte_bits(bytes) == joined_bits(done, layout) + rest
   claim every sent: List<Draft> {
     if is_datagram(bytes, sent, layout) and done.is_prefix_of(sent) {
-      free_deltas_in(done, layout) <= max_span
+      zero_width_deltas_in(done, layout) <= max_zero_width_deltas
         and if done.size < sent.size {
           encoding_bits(sent[done.size], layout).is_prefix_of(rest)
             and (done.size == 0 or rest.size > 0)
