@@ -1,4 +1,8 @@
 // Laws about several calls. This file is only here for its proofs, and users can't import it.
+//
+// The laws are in the order of README.md's "What's proved", which names each beside its rule. A
+// rule about just one call is a claim on that function. All but the last section hold for any
+// bounds.
 
 // The same line in arrivals.stet only covers what that file imports.
 must be proved
@@ -13,34 +17,12 @@ import ./codec/sizes { bytes_needed }
 import ./codec/timeline
 import ./codec/wrapping
 
-// ## For any bounds
+// ## One report
 
 // Decoding undoes encoding.
 pub proof fn report_reads_back(draft: Draft, layout: Layout) {
   require draft.is_valid(layout)
   claim decoder.decode(encoder.encode(draft, layout), layout) == draft
-}
-
-// A law says nothing about a call that doesn't return, such as one that outgrows a List. These do.
-pub proof fn the_codec_returns(draft: Draft, bytes: [u8], layout: Layout) {
-  claim encoder.encode(draft, layout) returns _ or encoder.encode(draft, layout) fails _
-  claim decoder.decode(bytes, layout) returns _ or decoder.decode(bytes, layout) fails _
-}
-
-pub proof fn the_datagram_calls_return(
-  drafts: [Draft],
-  max_bytes: Int,
-  bytes: [u8],
-  layout: Layout,
-) {
-  claim datagrams.encode_all(drafts, max_bytes, layout) returns _
-    or datagrams.encode_all(drafts, max_bytes, layout) fails _
-  claim datagrams.decode_all(bytes, layout) returns _ or datagrams.decode_all(bytes, layout) fails _
-}
-
-pub proof fn the_timeline_returns(seen: Arrivals, draft: Draft, layout: Layout) {
-  claim timeline.summarize(seen, layout) returns _ or timeline.summarize(seen, layout) fails _
-  claim timeline.expand(draft, layout) returns _ or timeline.expand(draft, layout) fails _
 }
 
 // The sender learns just what the receiver saw.
@@ -52,12 +34,15 @@ pub proof fn arrivals_read_back(seen: Arrivals, layout: Layout) {
   claim timeline.expand(decoder.decode(bytes, layout), layout) == seen
 }
 
-// The cutting's claims measure a report by its counts. That's exact, so no report ends early.
+// An encoding is just its fields' widths, rounded up to a byte. The claims about where reports and
+// datagrams end measure by this, so none ends early.
 pub proof fn counts_give_the_size(draft: Draft, layout: Layout) {
   require draft.is_valid(layout)
   claim encoder.encode(draft, layout).size
     == bytes_needed(draft.runs.size, draft.deltas.size, layout)
 }
+
+// ## Any arrivals
 
 // Every report has a packet, their spans add up to all of them, and none is longer than the limit.
 pub proof fn reports_keep_to_the_limit(seen: Arrivals, max_bytes: Int, layout: Layout) {
@@ -66,15 +51,6 @@ pub proof fn reports_keep_to_the_limit(seen: Arrivals, max_bytes: Int, layout: L
       draft.span >= 1 and encoder.encode(draft, layout).size <= max_bytes
     }
   }
-}
-
-// With bounds like README.md's, no arrivals are refused.
-pub proof fn any_arrivals_are_reported(seen: Arrivals, max_bytes: Int, layout: Layout) {
-  require layout.span.has(1), layout.delta.has(0), max_bytes >= bytes_needed(1, 1, layout)
-  require seen.first_sequence + seen.ticks.size - 1 <= Int.max_value()
-  claim cutting.summarize_all(seen, max_bytes, layout) returns _
-
-  cutting.no_report_is_stopped(seen, max_bytes, layout)
 }
 
 spec fn is_under_half_a_cycle(distance: Int, bounds: Bounds) -> Bool {
@@ -154,11 +130,16 @@ pub proof fn suggested_hints_read_back(
   }
 }
 
-pub proof fn datagrams_keep_to_the_limit(drafts: [Draft], max_bytes: Int, layout: Layout) {
-  claim if datagrams.encode_all(drafts, max_bytes, layout) returns sent {
-    every datagram in sent { datagram.size <= max_bytes }
-  }
+// With bounds like README.md's, no arrivals are refused.
+pub proof fn any_arrivals_are_reported(seen: Arrivals, max_bytes: Int, layout: Layout) {
+  require layout.span.has(1), layout.delta.has(0), max_bytes >= bytes_needed(1, 1, layout)
+  require seen.first_sequence + seen.ticks.size - 1 <= Int.max_value()
+  claim cutting.summarize_all(seen, max_bytes, layout) returns _
+
+  cutting.no_report_is_stopped(seen, max_bytes, layout)
 }
+
+// ## Datagrams
 
 // Reading the datagrams in order gives back just the reports that were handed over. That takes a
 // loop, so this law is a function that's proved to return true.
@@ -182,7 +163,39 @@ pub fn datagrams_read_back(drafts: [Draft], max_bytes: Int, layout: Layout) -> B
   received == drafts
 }
 
-// ## For a declared record
+// No datagram is longer than the limit.
+pub proof fn datagrams_keep_to_the_limit(drafts: [Draft], max_bytes: Int, layout: Layout) {
+  claim if datagrams.encode_all(drafts, max_bytes, layout) returns sent {
+    every datagram in sent { datagram.size <= max_bytes }
+  }
+}
+
+// ## Crashes and sizes
+// A law says nothing about a call that doesn't return, such as one that outgrows a List. These
+// three rule that out for the calls that they name, which always return or fail.
+
+pub proof fn the_codec_returns(draft: Draft, bytes: [u8], layout: Layout) {
+  claim encoder.encode(draft, layout) returns _ or encoder.encode(draft, layout) fails _
+  claim decoder.decode(bytes, layout) returns _ or decoder.decode(bytes, layout) fails _
+}
+
+pub proof fn the_timeline_returns(seen: Arrivals, draft: Draft, layout: Layout) {
+  claim timeline.summarize(seen, layout) returns _ or timeline.summarize(seen, layout) fails _
+  claim timeline.expand(draft, layout) returns _ or timeline.expand(draft, layout) fails _
+}
+
+pub proof fn the_datagram_calls_return(
+  drafts: [Draft],
+  max_bytes: Int,
+  bytes: [u8],
+  layout: Layout,
+) {
+  claim datagrams.encode_all(drafts, max_bytes, layout) returns _
+    or datagrams.encode_all(drafts, max_bytes, layout) fails _
+  claim datagrams.decode_all(bytes, layout) returns _ or datagrams.decode_all(bytes, layout) fails _
+}
+
+// ## Your own record
 // The code that reads a record's bounds and copies its fields can only be proved for a given
 // record. This one has a small integer type, a refined one, a distinct one and a record's `where`.
 
@@ -226,6 +239,10 @@ pub proof fn fields_are_copied(report: Feedback) {
     and every i, delta in report.deltas { draft.deltas[i] == Int(delta) }
 }
 
+// The next three repeat `report_reads_back`, `arrivals_read_back` and `datagrams_read_back`, which
+// are about the codec's drafts. These make the calls that a user does, so they add that nothing is
+// lost or changed as a record is copied to a draft and back.
+
 pub proof fn record_reads_back(report: Feedback) {
   require arrivals.is_valid(report)
   claim arrivals.decode<Feedback>(arrivals.encode(report)) == report
@@ -239,6 +256,7 @@ pub proof fn record_keeps_arrivals(seen: Arrivals) {
   claim arrivals.expand(arrivals.decode<Feedback>(bytes)) == seen
 }
 
+// This is also the code that has `encode_all`'s and `decode_all`'s claims proved for the record.
 pub fn records_read_back(reports: [Feedback], max_bytes: Int) -> Bool {
   spec drafts = reports.map(report => record.to_draft(report))
   spec layout = arrivals.layout_of<Feedback>()
@@ -268,7 +286,8 @@ pub fn records_read_back(reports: [Feedback], max_bytes: Int) -> Bool {
   received == reports
 }
 
-// A generic function's claims are only proved for the types that code calls it with.
+// A generic function's claims are only proved for the types that code calls it with. So these make
+// the other calls, to have their claims in arrivals.stet proved for the record.
 
 pub fn send(seen: Arrivals) -> List<u8> { arrivals.encode(arrivals.summarize<Feedback>(seen)) }
 
