@@ -5,18 +5,17 @@ set -eu
 . test/new_project.sh
 if grep -q "may not terminate" said; then give_up "users are warned of a loop"; fi
 
-# README.md's two blocks of Stet are the example, and the lemma that needs its types to be public.
-sed -n '/^```stet$/,/^```$/p' "$package/README.md" \
-  | sed -E '/^```/d; s/^(type|data) /pub &/' > src/main.stet
+# Prints README.md's blocks that are in this language, with their fences.
+blocks() { sed -n "/^\`\`\`$1\$/,/^\`\`\`\$/p" "$package/README.md"; }
 
-stet run > said 2>&1 || give_up "the example didn't run"
-grep -qx "a datagram of 19 bytes" said || give_up "the two reports didn't share a datagram"
-for line in "131070 arrived at 50331640" "131071 was lost" "131072 arrived at 50332000"; do
-  grep -qx "packet $line" said || give_up "the sender didn't learn that packet $line"
-done
-grep -qx "13 bytes, exact: true" said || give_up "the example's report didn't read back"
-grep -qxF "deltas[0] must be from -16 to 239, but is 800" said || give_up "the refusal is wrong"
+first_block() { blocks "$1" | sed '1d; /^```$/,$d'; }
 
+first_block stet > src/main.stet
+stet run > printed 2> said || give_up "the example didn't run"
+first_block text | diff - printed > said || give_up "the example didn't print what README.md shows"
+
+# The other block of Stet is the lemma, which needs the example's types to be public.
+blocks stet | sed -E '/^```/d; s/^(type|data) /pub &/' > src/main.stet
 stet prove -v > said 2>&1 || give_up "the lemma wasn't proved"
 grep -q "^Proved  *1 claim" said || give_up "the lemma wasn't found"
 if grep -q "the code that it calls return" said; then give_up "the lemma assumes too much"; fi
