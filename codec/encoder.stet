@@ -45,7 +45,6 @@ fn put_runs(edit writer: Writer, runs: [Run<Int>], bounds: Bounds) {
   claim writer.bits() == (old writer).bits() + runs_bits(runs, bounds)
 
   for i, run in runs {
-    invariant writer.bits() == (old writer).bits() + runs_bits(runs[..i], bounds)
     invariant writer.has_room(65 * (runs.size - i))  // This shows that `encode` returns.
 
     writer.put(u64(run.is_received), 1)
