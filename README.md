@@ -96,7 +96,7 @@ Reading the bounds and copying the numbers are proved for just the record in pro
 - Tests check which declarations stop the build, that the reason is true, and that its advice mends them.
 - Tests check the advice for an unknown clock, and the wording of each message. They also check the number 1,048,576 in the limits below, which the proofs take from the code.
 - A plain reader checks when bytes are `Malformed`, and that `decode_all` fails for the first damaged report. Plain versions and worked examples check that the claims describe the format, the cuts and the datagrams as this page does.
-- Time and memory grow in step with the packets or the bytes, but nothing is proved about time, or about the memory that a call uses on the way. Scripts run the largest reports, a flood of arrivals and two million packets. Measured by hand, the largest reports took about 75 MB. Two million reports took at most 0.4 s in each of `summarize_all`, `encode_all` and `decode_all`, and under 600 MB, and twice as many took about twice that.
+- Time and memory grow in step with the packets or the bytes, but nothing is proved about time, or about the memory that a call uses on the way. Scripts run the largest reports, a flood of arrivals and two million packets. Measured by hand, the largest reports took about 75 MB. Two million reports took at most 0.4 s in each of `summarize_all`, `encode_all` and `decode_all`, and about 600 MB in all, and twice as many took about twice that.
 
 ## The calls
 | Call | What it returns |
